@@ -1,0 +1,73 @@
+// Reads a word list. Each line has a meaning, a tab, and the words for that meaning.
+import unicode
+
+// Meanings and letters are numbered as they're first seen, so that comparing them is cheap. Lists
+// can only be compared if they were read with the same Vocabulary.
+pub type Vocabulary { meanings: Map<Text, Size> = Map(), letters: Map<Text, Size> = Map() }
+
+pub type Meaning = Size
+pub type Letter = Size
+pub type Word = List<Letter> where it.size > 0
+pub type Synonyms = List<Word> where it.size > 0
+
+// A meaning that has no word is left out.
+pub data WordList { words: Map<Meaning, Synonyms> }
+
+pub table MistakeKind | message: Str {
+  not_utf8            | "the text isn't UTF-8"
+  no_tab              | "expected a meaning, a tab and a word"
+  no_meaning          | "the meaning is missing"
+  extra_column        | "expected only two columns (put commas between synonyms)"
+}
+
+pub data Mistake { line_number: Int, kind: MistakeKind }
+
+pub fn Vocabulary.new() -> Vocabulary { Vocabulary {} }
+
+pub fn Vocabulary.parse(edit self, contents: [u8]) -> WordList {
+  var words = Map<Meaning, Synonyms>(), line_number = 0
+  for line in (contents.strip_prefix("\u{feff}") else contents).split('\n') {
+    line_number += 1
+    (name, spellings) =
+      (split_line(line) catch kind { fail Mistake { line_number, kind } }) else continue
+    meaning = number_of(edit @meanings, unicode.name_key(name))
+    for spelling in spellings.split(',') {
+      word = @parse_word(unicode.trim(spelling)) else continue
+      if edit words.get(meaning) is some(synonyms) {
+        synonyms.push(word)
+      } else {
+        words[meaning] = [word]
+      }
+    }
+  }
+
+  WordList { words }
+}
+
+// Returns a line's meaning and its words, or none for a blank line or a comment.
+fn split_line(line: [u8]) -> (Str, Str)? {
+  text = line.utf8() else fail MistakeKind.not_utf8
+  trimmed = unicode.trim(text)
+  if trimmed.is_empty() or trimmed.starts_with("#") { return none }
+
+  (meaning, some(spellings)) = text.cut('\t') else fail MistakeKind.no_tab
+  if unicode.trim(meaning).is_empty() { fail MistakeKind.no_meaning }
+
+  // A spreadsheet may add empty cells at the end of a row.
+  if spellings.trim_end().has('\t') { fail MistakeKind.extra_column }
+  (meaning, spellings)
+}
+
+// Returns none for a gap. If "?" counted as a word, two lists' gaps would be a perfect match.
+fn Vocabulary.parse_word(edit self, spelling: Str) -> Word? {
+  if spelling is "" | "?" | "-" { return none }
+  var letters = List<Letter>()
+  composed = unicode.nfc(spelling)
+  for letter in unicode.graphemes(composed) { letters.push(number_of(edit @letters, letter)) }
+  letters
+}
+
+fn number_of(edit numbers: Map<Text, Size>, name: Str) -> Size {
+  next = numbers.size
+  numbers.get_or_insert(name, next)
+}

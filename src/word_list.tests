@@ -1,0 +1,52 @@
+// Writes a list back as text, such as "dog=hund/köter", with a dot between letters if asked.
+fn read_back(contents: [u8], between_letters: Str = "") -> Text {
+  var vocabulary = Vocabulary.new()
+  list = vocabulary.parse(contents)
+  meanings = vocabulary.meanings.keys()
+  letters = vocabulary.letters.keys()
+  entries = list.words.map((meaning, synonyms) => {
+    spellings = synonyms.map(word => word.map(letter => copy letters[letter]).join(between_letters))
+    "{meanings[meaning]}={spellings.join("/")}"
+  })
+
+  entries.join(" ")
+}
+
+test "each line has a meaning and a word" {
+  expect read_back("dog\thund\nwater\tvann") == "dog=hund water=vann"
+  expect read_back("") == ""
+}
+
+test "comments, blank lines and what editors add are ignored" {
+  expect read_back("\u{feff}dog\t hund \r\n\r\n # a\tb\tc\n\t\nsun \tsol\t\t\r\n")
+    == "dog=hund sun=sol"
+}
+
+test "synonyms have commas between them, or lines of their own" {
+  expect read_back("dog\thund, köter,\nsun\tsol\ndog\ttöle") == "dog=hund/köter/töle sun=sol"
+}
+
+test "case matters in a word, but not in a meaning" {
+  expect read_back("Dog\thuNd\nDOG\thund") == "dog=huNd/hund"
+}
+
+test "a gap isn't a word" {
+  expect read_back("dog\t\nsun\t?\nmoon\t - \nstar\t?, stern") == "star=stern"
+}
+
+test "a letter includes its marks, however they were typed" {
+  expect read_back("hand\tma\u{303}o, m\u{e3}o", ".") == "hand=m.\u{e3}.o/m.\u{e3}.o"
+  expect read_back("bread\tpɛ\u{303}, tʰa", ".") == "bread=p.ɛ\u{303}/t.ʰ.a"
+}
+
+test "a mistake is reported with its line" {
+  expect read_back("dog\thund\n\nsun sol") fails Mistake { line_number: 3, kind: :no_tab }
+  expect read_back(" \thund") fails Mistake { line_number: 1, kind: :no_meaning }
+  expect read_back("dog\thund\tnoun") fails Mistake { line_number: 1, kind: :extra_column }
+  expect read_back("dog\t\thund") fails Mistake { line_number: 1, kind: :extra_column }
+  expect read_back(['\n', 'a', '\t', 0xf6]) fails Mistake { line_number: 2, kind: :not_utf8 }
+}
+
+test "any text is read or refused, without a panic" (meaning: Text, word: Text, rest: List<u8>) {
+  _ = read_back(concat(["{meaning}\t{word}\n", rest])) catch Mistake(_) { "" }
+}
