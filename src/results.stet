@@ -1,0 +1,98 @@
+// The results of comparing pairs, and the rule for which of them are current.
+//
+// Nothing ever marks a result as stale. It's tagged with the revisions that it was computed from,
+// and it's current only while the lists are at those. So there's no moment at which an edit could
+// be missed.
+import ./edit_distance { Ruler }
+import ./edition { Edition, Revision }
+import ./pairs { Pair }
+import ./score { Score }
+
+// The revision that each language's list is at now.
+pub type Revisions = Map<Text, Revision>
+
+data Tagged { first: Revision, second: Revision, score: Score }
+
+// A pair is a key, so it has at most one result.
+pub type Results { by_pair: Map<Pair, Tagged> = Map() }
+
+pub type Standing = current(Score) | stale | new
+
+pub fn Results.new() -> Results { Results {} }
+
+pub fn Results.standing(self, pair: Pair, revisions: Revisions) -> Standing {
+  claim (result is :new) == not @by_pair.has(pair)
+  claim if @by_pair.get(pair) is some(saved) {
+    (result is :current(_))
+      == (revisions.get(pair.first) == saved.first and revisions.get(pair.second) == saved.second)
+  }
+
+  claim if result is :current(found) { found == @by_pair[pair].score }
+
+  tagged = @by_pair.get(pair) else return :new
+  if revisions.get(pair.first) != tagged.first { return :stale }
+  if revisions.get(pair.second) != tagged.second { return :stale }
+  :current(tagged.score)
+}
+
+pub fn Results.is_current(self, pair: Pair, revisions: Revisions) -> Bool {
+  @standing(pair, revisions) is :current(_)
+}
+
+// Returns those of the pairs that need computing.
+pub fn Results.outstanding(self, among: [Pair], revisions: Revisions) -> List<Pair> {
+  claim every pair in result { among.has(pair) and not @is_current(pair, revisions) }
+  claim every pair in among { @is_current(pair, revisions) or result.has(pair) }
+
+  among.filter(pair => not @is_current(pair, revisions))
+}
+
+// Compares the lists of the pair's first and second languages, and replaces the pair's result.
+pub fn Results.compute(edit self, edit ruler: Ruler, pair: Pair, first: Edition, second: Edition) {
+  // The lists may have been edited while this ran. Whatever they're at by then, the result is
+  // current only if it's the revisions that were compared.
+  claim every now: Revisions {
+    @is_current(pair, now)
+      == (now.get(pair.first) == first.revision and now.get(pair.second) == second.revision)
+  }
+
+  claim every other: Pair {
+    other == pair or @by_pair.get(other) == (old @by_pair).get(other)
+  }
+
+  @by_pair[pair] = Tagged {
+    first: first.revision,
+    second: second.revision,
+    score: score.compare(edit ruler, first.list, second.list),
+  }
+}
+
+// Drops the results of languages that have been removed.
+pub fn Results.keep_only(edit self, languages: Set<Text>) {
+  claim every pair: Pair {
+    if languages.has(pair.first) and languages.has(pair.second) {
+      @by_pair.get(pair) == (old @by_pair).get(pair)
+    }
+  }
+
+  @by_pair.retain((pair, _) => languages.has(pair.first) and languages.has(pair.second))
+}
+
+pub proof fn an_edit_makes_exactly_its_own_pairs_stale(
+  results: Results,
+  pair: Pair,
+  edited: Text,
+  before: Revisions,
+  after: Revisions,
+) {
+  require after.get(edited) != before.get(edited)
+  require every other: Text { other == edited or after.get(other) == before.get(other) }
+
+  claim if pair.has(edited) and results.is_current(pair, before) {
+    results.standing(pair, after) is :stale
+  }
+
+  claim if not pair.has(edited) {
+    results.standing(pair, after) == results.standing(pair, before)
+  }
+}

@@ -1,0 +1,53 @@
+import ./word_list { Vocabulary }
+
+fn pair_of(one: Str, other: Str) -> Pair { Pair.of(one, other) else panic("the names differ") }
+
+fn revisions_of(lists: [(Str, Str)]) -> Revisions {
+  Map.of(lists, ((name, text)) => (Text(name), Revision.of(text)))
+}
+
+fn Results.compute_texts(edit self, pair: Pair, first: Str, second: Str) {
+  var vocabulary = Vocabulary.new(), ruler = Ruler.new()
+  editions = [first, second].map(text => Edition.parse(text, edit vocabulary))
+  @compute(edit ruler, pair, editions[0], editions[1])
+}
+
+const hund = "dog\thund"
+const hond = "dog\thond"
+const koira = "dog\tkoira"
+
+fn three_results() -> Results {
+  var results = Results.new()
+  results.compute_texts(pair_of("a", "b"), hund, hond)
+  results.compute_texts(pair_of("a", "c"), hund, koira)
+  results.compute_texts(pair_of("b", "c"), hond, koira)
+  results
+}
+
+test "an edit leaves only its own pairs outstanding, and undoing it brings them back" {
+  results = three_results()
+  all = [pair_of("a", "b"), pair_of("a", "c"), pair_of("b", "c")]
+  edited = revisions_of([("a", hund), ("b", "dog\thont"), ("c", koira)])
+  expect results.outstanding(all, edited) == [all[0], all[2]]
+  expect results.standing(all[0], edited) is :stale
+  expect results.outstanding(all, revisions_of([("a", hund), ("b", hond), ("c", koira)])) == []
+}
+
+test "two lists that trade contents aren't mistaken for each other" {
+  traded = revisions_of([("a", hond), ("b", hund)])
+  expect three_results().standing(pair_of("a", "b"), traded) is :stale
+}
+
+test "a new result replaces the old one, whichever way round the pair is named" {
+  var results = three_results()
+  results.compute_texts(pair_of("b", "a"), hund, hund)
+  expect results.by_pair.size == 3
+  expect results.is_current(pair_of("a", "b"), revisions_of([("a", hund), ("b", hund)]))
+  expect not results.is_current(pair_of("a", "b"), revisions_of([("a", hund), ("b", hond)]))
+}
+
+test "a removed language's results are dropped" {
+  var results = three_results()
+  results.keep_only(Set.of(["a", "c"]))
+  expect results.by_pair.keys() == [pair_of("a", "c")]
+}
