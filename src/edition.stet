@@ -1,10 +1,13 @@
 // A word list together with the revision that it was read from.
+import bytes { Bytes }
 import sha256
 import ./word_list { Vocabulary, WordList }
 
 // A hash of a list's bytes. Unlike a time or a counter, it needs no help from the user's editor,
 // and it's the same in every worker.
 pub type Revision { high: u64, low: u64 }
+
+pub Revision is Bytes
 
 pub fn Revision.of(contents: [u8]) -> Revision {
   digest = sha256.sha256(contents)

@@ -3,10 +3,13 @@
 // A language belongs to a group, and a block has all the pairs between two groups. So a few dozen
 // lists are enough for a whole block. The group depends only on the language's name, which lets
 // workers agree on the blocks without talking, even while languages come and go.
+import bytes { Bytes }
 import crc
 
 // The names are kept in order, so a pair has only one spelling.
 pub type Pair { pub readonly first: Text, pub readonly second: Text } where first < second
+
+pub Pair is Bytes
 
 pub fn Pair.of(one: Str, other: Str) -> Pair? {
   claim (result is none) == (one == other)

@@ -3,6 +3,7 @@
 // Nothing ever marks a result as stale. It's tagged with the revisions that it was computed from,
 // and it's current only while the lists are at those. So there's no moment at which an edit could
 // be missed.
+import bytes { Bytes }
 import ./edit_distance { Ruler }
 import ./edition { Edition, Revision }
 import ./pairs { Pair }
@@ -15,6 +16,8 @@ data Tagged { first: Revision, second: Revision, score: Score }
 
 // A pair is a key, so it has at most one result.
 pub type Results { by_pair: Map<Pair, Tagged> = Map() }
+
+pub Results is Bytes { is_saved = true }
 
 pub type Standing = current(Score) | stale | new
 

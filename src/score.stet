@@ -1,5 +1,6 @@
 // Compares two word lists. A Score's distance is private to this module, so the only way to get
 // one is through `verdict`, which withholds it if too few meanings are shared.
+import bytes { Bytes }
 import ./edit_distance { Ruler }
 import ./word_list { Synonyms, WordList }
 
@@ -12,6 +13,8 @@ pub type MinShared = Int where it >= 1, "has to be at least 1"
 // The minimum isn't applied until a report is made, so changing it makes nothing stale.
 pub type Score { pub readonly shared: Size, mean: Distance? }
   claim (@mean is none) == (@shared == 0)
+
+pub Score is Bytes
 
 pub type Verdict = distance(Distance) | incomparable
 

@@ -1,0 +1,72 @@
+// What workers share, in a hidden folder beside the word lists: a file of results for each block,
+// and one empty file that holds the locks.
+//
+// To lock a block is to lock one byte of that file. The kernel releases the lock however its holder
+// ends, so there are no leases to renew and no stale locks to break. A block's file is replaced in
+// one rename, so reading it needs no lock.
+import bytes
+import crc
+import io
+import system { Disk }
+import ./pairs { Block }
+import ./results { Results }
+
+pub type Store { folder: Path }
+
+// The right to save one block. Dropping it releases the lock.
+pub type LockedBlock { results_file: Path, lock_file: io.File }
+
+pub fn Store.new(lists_folder: Path) -> Store { Store { folder: "{lists_folder}/.everypair" } }
+
+fn Store.results_file(self, block: Block) -> Path { "{@folder}/block-{block.name()}" }
+
+fn Store.lock_file(self) -> Path { "{@folder}/locks" }
+
+// A worker calls this before it locks any block.
+pub fn Store.create(self) { io.make_folders(@folder) }
+
+pub fn Store.read(self, block: Block) -> Results {
+  file = @results_file(block)
+  saved = io.read(file) catch io.Error { reason: :missing, .. } { return Results.new() }
+  if decode(saved) is some(results) { return results }
+
+  // Results can always be computed again, so this needn't stop anything.
+  Log.line("everypair: {file.display()} is damaged, so its pairs are outstanding")
+  Results.new()
+}
+
+// Returns none if another worker holds the block.
+pub fn Store.try_lock(self, block: Block) -> LockedBlock? {
+  claim if succeeds and result is not none { Disk.lock(mode: :exclusive) returned :done }
+
+  lock_file = io.open_to_write(@lock_file(), durable: false)
+  match Disk.lock(lock_file.handle, block.number(), 1, :exclusive) {
+    :done => LockedBlock { results_file: @results_file(block), lock_file }
+    :failed(:busy) => none
+    :failed(reason) => fail lock_file.error(reason)
+  }
+}
+
+// Returns the blocks that workers hold now. It only asks, so it never gets in a worker's way.
+pub fn Store.locked_blocks(self) -> List<Block> {
+  lock_file = io.open(@lock_file()) catch io.Error { reason: :missing, .. } { return [] }
+  Block.all().filter(block => match Disk.is_locked(lock_file.handle, block.number(), 1) {
+    :locked => true
+    :unlocked => false
+    :failed(reason) => fail lock_file.error(reason)
+  })
+}
+
+pub fn LockedBlock.save(self, results: Results) { io.save(@results_file, encode(results)) }
+
+// A block's file is a checksum and then the results.
+fn encode(results: Results) -> List<u8> {
+  body = bytes.encode(results)
+  concat([crc.crc32(0, body).be_bytes(), body])
+}
+
+fn decode(saved: [u8]) -> Results? {
+  checksum = try saved.be32(0)
+  if crc.crc32(0, saved[4..]) != checksum { return none }
+  bytes.try_decode<Results>(saved[4..])
+}

@@ -1,0 +1,64 @@
+import system { FakeDisk }
+import ./edit_distance { Ruler }
+import ./edition { Edition }
+import ./pairs { Pair }
+import ./word_list { Vocabulary }
+
+with Fs, Disk, FileInfo, FileControl = FakeDisk.new()
+
+fn new_store() -> Store {
+  store = Store.new("lists")
+  store.create()
+  store
+}
+
+fn lock(store: Store, block: Block) -> LockedBlock { store.try_lock(block) else panic("it's free") }
+
+fn one_result() -> Results {
+  var vocabulary = Vocabulary.new(), ruler = Ruler.new(), results = Results.new()
+  first = Edition.parse("dog\thund", edit vocabulary)
+  second = Edition.parse("dog\thond", edit vocabulary)
+  results.compute(edit ruler, Pair.of("Danish", "Dutch") else panic("two names"), first, second)
+  results
+}
+
+test "a folder that no worker has used has no results and no locks" {
+  store = Store.new("lists")
+  expect encode(store.read(Block.all()[0])) == encode(Results.new())
+  expect store.locked_blocks() == []
+}
+
+test "a block has one holder at a time, and other blocks stay free" {
+  (store, blocks) = (new_store(), Block.all())
+  held = lock(store, blocks[1])
+  expect store.try_lock(blocks[1]) is none
+  expect store.try_lock(blocks[0]) is not none and store.try_lock(blocks[2]) is not none
+  expect store.locked_blocks() == [blocks[1]]
+
+  _ = take held
+  expect store.locked_blocks() == []
+  expect store.try_lock(blocks[1]) is not none
+}
+
+test "a disk without locks is an error, and not a busy block" {
+  store = new_store()
+  Disk.lock.answer_next(:failed(:unsupported))
+  expect store.try_lock(Block.all()[0]) fails io.Error { reason: :unsupported, .. }
+}
+
+test "saved results are read back, from their own block" {
+  (store, blocks) = (new_store(), Block.all())
+  lock(store, blocks[1]).save(one_result())
+  expect encode(store.read(blocks[1])) == encode(one_result())
+  expect encode(store.read(blocks[0])) == encode(Results.new())
+}
+
+test "a file that's cut short or has a changed byte gives no results" {
+  saved = encode(one_result())
+  for at in 0..saved.size {
+    expect decode(saved[..at]) is none
+    var changed = copy saved
+    changed[at] ^= 1
+    expect decode(changed) is none
+  }
+}
