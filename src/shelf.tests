@@ -1,0 +1,73 @@
+import system { FakeDisk }
+import ./pairs { Pair }
+
+with Fs, Disk, FileInfo, FileControl = FakeDisk.new()
+
+fn surveyed() -> Shelf {
+  io.make_folders("lists")
+  io.save("lists/Danish.tsv", "dog\thund")
+  io.save("lists/Dutch.tsv", "dog\thond")
+  var shelf = Shelf.new("lists")
+  shelf.survey()
+  shelf
+}
+
+fn block_of(one: Str, other: Str) -> Block { Pair.of(one, other)?.block() else panic("two names") }
+
+test "a language is a .tsv file that isn't hidden" {
+  var shelf = surveyed()
+  for name in ["notes.txt", ".#Dutch.tsv", "Dutch.tsv~", ".tsv", "Old Norse.tsv"] {
+    io.save("lists/{name}", "")
+  }
+
+  io.remove("lists/Danish.tsv")
+  shelf.survey()
+  expect shelf.languages() == ["Dutch", "Old Norse"]
+}
+
+test "a list is loaded once, until its bytes change" {
+  var shelf = surveyed()
+  shelf.load("Danish")
+  shelf.load("Dutch")
+  io.save("lists/Danish.tsv", "dog\thund")
+  io.save("lists/Dutch.tsv", "dog\thont")
+  if each(true, false) { shelf.survey() } else { shelf.refresh(block_of("Danish", "Dutch")) }
+  expect shelf.loaded() == Set.of(["Danish"])
+  expect shelf.revisions().get("Dutch") == Revision.of("dog\thont")
+
+  shelf.load("Danish")
+  shelf.load("Dutch")
+  expect shelf.load_count == 3
+}
+
+test "a refresh doesn't read lists that look the same" {
+  var shelf = surveyed()
+  expect Fs.read.calls.size == 2
+  shelf.refresh(block_of("Danish", "Dutch"))
+  expect Fs.read.calls.size == 2
+}
+
+test "a list that's edited between the survey and the load has the revision that was loaded" {
+  var shelf = surveyed()
+  io.save("lists/Dutch.tsv", "dog\thont")
+  shelf.load("Dutch")
+  expect shelf.edition("Dutch")?.revision == Revision.of("dog\thont")
+  expect shelf.revisions().get("Dutch") == Revision.of("dog\thont")
+}
+
+test "an unusable list is reported and has no revision, until it's mended" {
+  var shelf = surveyed()
+  io.save("lists/Dutch.tsv", "dog\thond\nsun zon")
+  io.make_folders("lists/Gothic.tsv")
+  shelf.load("Dutch")
+  shelf.survey()
+  expect shelf.problems()
+    == ["Dutch.tsv:2: expected a meaning, a tab and a word", "Gothic.tsv: it's a folder"]
+  expect shelf.revisions().keys() == ["Danish"]
+
+  io.save("lists/Dutch.tsv", "dog\thond\nsun\tzon")
+  io.remove("lists/Gothic.tsv")
+  shelf.survey()
+  shelf.load("Dutch")
+  expect shelf.problems() == []
+}
