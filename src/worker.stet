@@ -1,0 +1,136 @@
+// A worker goes in rounds. It finds the blocks that have outstanding pairs, does those that nobody
+// else holds, and looks again, since lists may have been edited meanwhile. It has finished when a
+// look finds nothing to do.
+import random
+import tasks
+import ./edit_distance { Ruler }
+import ./pairs { Block, Pair }
+import ./schedule { Job }
+import ./shelf { Shelf }
+import ./store { Store }
+
+// While other workers hold all that's left, this is how often to ask whether one has let go.
+const lock_poll = 50ms
+
+// If none has after this many, look for edits, in case a holder has been suspended.
+const polls_between_rounds = 100
+
+pub type Worker {
+  shelf: Shelf,
+  store: Store,
+  ruler: Ruler,
+  is_verbose: Bool,
+  pair_count: Int = 0,
+  block_count: Int = 0,
+}
+
+pub fn Worker.new(folder: Path, is_verbose: Bool) -> Worker {
+  Worker { shelf: Shelf.new(folder), store: Store.new(folder), ruler: Ruler.new(), is_verbose }
+}
+
+// Returns once every pair of usable lists is current. So it outwaits the other workers, and takes
+// over from any that's killed.
+pub fn Worker.catch_up(edit self) {
+  loop {
+    jobs = @plan()
+    if jobs.is_empty() { return }
+    @store.create()
+    held_by_others = @work_through(jobs)
+    if held_by_others.size == jobs.size { @wait_for_release(held_by_others) }
+  }
+}
+
+fn Worker.plan(edit self) -> List<Job> {
+  @shelf.survey()
+  revisions = @shelf.revisions()
+  usable = revisions.keys()
+  var jobs = List<Job>()
+  for block in Block.all() {
+    pairs = block.pairs(usable)
+    if pairs.is_empty() { continue }
+    outstanding = @store.read(block).outstanding(pairs, revisions)
+    if not outstanding.is_empty() {
+      jobs.push(Job { block, languages: languages_in(outstanding) })
+    }
+  }
+
+  // Workers that broke ties in the same way would follow each other, and all load the same lists.
+  var rng = random.new(u64(Random.below(1 << 32)))
+  rng.shuffle(edit jobs)
+  jobs
+}
+
+fn languages_in(pairs: [Pair]) -> List<Text> {
+  var languages = Set<Text>()
+  for pair in pairs {
+    _ = languages.add(pair.first)
+    _ = languages.add(pair.second)
+  }
+
+  languages.keys()
+}
+
+// Returns the blocks that it couldn't lock.
+fn Worker.work_through(edit self, take jobs: List<Job>) -> List<Block> {
+  var held_by_others = List<Block>()
+  while schedule.choose(jobs, @shelf.loaded()) is some(at) {
+    block = jobs.remove(at).block
+    if not @try_block(block) { held_by_others.push(block) }
+  }
+
+  held_by_others
+}
+
+// Returns false if another worker holds the block.
+fn Worker.try_block(edit self, block: Block) -> Bool {
+  locked = @store.try_lock(block) else return false
+
+  // The plan is old by now. Looking again under the lock means that this worker neither repeats
+  // the last holder's work nor replaces it with results from older lists.
+  @shelf.refresh(block)
+  var results = @store.read(block)
+  revisions = @shelf.revisions()
+  outstanding = results.outstanding(block.pairs(revisions.keys()), revisions)
+
+  loads_before = @shelf.load_count
+  needed = languages_in(outstanding)
+  for language in needed { @shelf.load(language) }
+
+  var computed = 0
+  for pair in outstanding {
+    // A list that didn't load is unusable, and the shelf has recorded why.
+    first = @shelf.edition(pair.first) else continue
+    second = @shelf.edition(pair.second) else continue
+    results.compute(edit @ruler, pair, first, second)
+    computed += 1
+  }
+
+  if computed == 0 { return true }
+  results.keep_only(Set.of(@shelf.languages()))
+  locked.save(results)
+
+  @pair_count += computed
+  @block_count += 1
+  if @is_verbose {
+    loads = @shelf.load_count - loads_before
+    lists = "{loads.with_noun("list", "lists")} loaded, {needed.size - loads} reused"
+    Console.print("Block {block.name()}: {computed.with_noun("pair", "pairs")}, {lists}")
+  }
+
+  true
+}
+
+fn Worker.wait_for_release(self, blocks: [Block]) {
+  for _ in 0..polls_between_rounds {
+    if tasks.sleep(lock_poll) is not :woke { return }
+    if not Set.of(@store.locked_blocks()).has_all(Set.of(blocks)) { return }
+  }
+}
+
+pub fn Worker.summary(self) -> Text {
+  pairs = @pair_count.with_noun("pair", "pairs")
+  blocks = @block_count.with_noun("block", "blocks")
+  "Compared {pairs} in {blocks}, and loaded {@shelf.load_count.with_noun("list", "lists")}."
+}
+
+pub fn Worker.problems(self) -> List<Text> { @shelf.problems() }
