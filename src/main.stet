@@ -4,27 +4,44 @@
 import cli
 import io
 import system
+import ./reports
+import ./score { MinShared }
+import ./snapshot { Snapshot }
 import ./worker { Worker }
+
+const default_min_shared = 20
 
 // Compares every pair of word lists in a folder. Each list is a file NAME.tsv, whose lines have a
 // meaning, a tab and a word.
 data Options { command: Command }
 
 type Command =
-  | work(folder: cli.File, WorkOptions)  // compute outstanding pairs, beside any other workers
+  | work(folder: cli.File, WorkOptions)     // compute outstanding pairs, beside any other workers
+  | table(folder: cli.File, ReportOptions)  // print the distance between every two languages
 
 data WorkOptions {
   verbose: Bool,  // print a line for each block
 }
 
+data ReportOptions {
+  min_shared: MinShared = default_min_shared,  // a pair that shares fewer meanings is incomparable
+}
+
 Options is cli.Cli { command as "COMMAND" }
 WorkOptions is cli.Cli { verbose as "-v --verbose" }
+ReportOptions is cli.Cli { min_shared as "--min-shared N" }
 
 fn work(folder: Path, options: WorkOptions) -> u8 {
   var worker = Worker.new(folder, options.verbose)
   worker.catch_up()
   Console.print(worker.summary())
   report_problems(worker.problems())
+}
+
+fn print_report(folder: Path, min_shared: MinShared, write: fn(Snapshot) -> Text) -> u8 {
+  snapshot = Snapshot.read(folder, min_shared)
+  io.with_stdout(print => print(write(snapshot)))
+  report_problems(snapshot.problems)
 }
 
 // Returns the exit code.
@@ -36,6 +53,8 @@ fn report_problems(problems: [Text]) -> u8 {
 fn run(command: Command) -> u8 {
   match command {
     :work(folder, options) => work(folder.path(), options)
+    :table(folder, options) =>
+      print_report(folder.path(), options.min_shared, reports.distance_table)
   }
 }
 

@@ -84,3 +84,59 @@ test "a folder that's missing is an error" with scenarios {
       == CommandResult { exit_code: 2, stderr: "everypair: \"typo\": no such file or folder\n" }
   })
 }
+
+// Joins rows whose columns are written with spaces between them.
+fn tabbed(rows: [Str]) -> Text { rows.map(row => row.replace(" ", "\t") + "\n").join("") }
+
+test "the table has every distance, both ways round" with scenarios {
+  with_lists(() => {
+    _ = output("work lists")
+    expect output("table lists --min-shared 3") == tabbed([
+      "language Danish Dutch German Swedish",
+      "Danish 0.000000 0.572222 0.477778 0.222222",
+      "Dutch 0.572222 0.000000 0.394444 0.472222",
+      "German 0.477778 0.394444 0.000000 0.422222",
+      "Swedish 0.222222 0.472222 0.422222 0.000000",
+    ])
+  })
+}
+
+test "an edit takes a list's distances out of the table, and too few meanings keep them out"
+    with scenarios {
+  with_lists(() => {
+    remove_file("lists/German.tsv")
+    _ = output("work lists")
+    write_file("lists/Dutch.tsv", "dog\thond\nsun\tzon\nwater\t?")
+    edited = tabbed([
+      "language Danish Dutch Swedish",
+      "Danish 0.000000 outstanding 0.222222",
+      "Dutch outstanding 0.000000 outstanding",
+      "Swedish 0.222222 outstanding 0.000000",
+    ])
+    expect output("table lists --min-shared 3") == edited
+
+    _ = output("work lists")
+    expect output("table lists --min-shared 3") == edited.replace("outstanding", "incomparable")
+    expect output("table lists --min-shared 2") == edited.replace("outstanding", "0.458333")
+  })
+}
+
+test "a pair needs 20 shared meanings by default, and never fewer than 1" with scenarios {
+  with_lists(() => {
+    count = each(19, 20)
+    for name in ["A", "B"] {
+      write_file("other/{name}.tsv", List.filled_by(count, number => "{number}\tword").join("\n"))
+    }
+
+    _ = output("work other")
+    expect output("table other").contains("incomparable") == (count == 19)
+    expect run_command("table other --min-shared 0").exit_code == 2
+  })
+}
+
+test "a name can't break the table's columns" with scenarios {
+  with_lists(() => {
+    write_file("other/a\tb.tsv", "")
+    expect output("table other") == "language\t\"a\tb\"\n\"a\tb\"\t0.000000\n"
+  })
+}

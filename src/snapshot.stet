@@ -1,0 +1,71 @@
+// What's known about every pair, for the lists as they were when a report read them.
+import ./pairs { Block, Pair }
+import ./results { Results, Revisions }
+import ./score { Distance, MinShared }
+import ./shelf { Shelf }
+import ./store { Store }
+
+pub type Cell = measured(Distance, shared: Size) | incomparable | outstanding(Reason)
+
+pub type Reason = new | stale | unusable
+
+pub type Snapshot {
+  pub readonly languages: List<Text>,
+  pub readonly problems: List<Text>,
+
+  // Each pair has one cell, in the row of its later language.
+  rows: List<List<Cell>>,
+}
+
+// Takes no lock and writes nothing, so it can run beside workers.
+pub fn Snapshot.read(folder: Path, min_shared: MinShared) -> Snapshot {
+  var shelf = Shelf.new(folder)
+  shelf.survey()
+  languages = shelf.languages()
+  for language in languages { shelf.load(language) }  // This finds the lists that have mistakes.
+
+  revisions = shelf.revisions()
+  var positions = Map<Text, Int>()
+  for at, language in languages { positions[language] = at }
+
+  store = Store.new(folder)
+  var rows = List.filled_by(languages.size, size => List.filled(size, Cell.outstanding(:new)))
+  for block in Block.all() {
+    pairs = block.pairs(languages)
+    if pairs.is_empty() { continue }
+    results = store.read(block)
+    for pair in pairs {
+      rows[positions[pair.second]][positions[pair.first]] =
+        cell_of(pair, results, revisions, min_shared)
+    }
+  }
+
+  Snapshot { languages, problems: shelf.problems(), rows }
+}
+
+fn cell_of(pair: Pair, results: Results, revisions: Revisions, min_shared: MinShared) -> Cell {
+  claim (result is :outstanding(_)) == not results.is_current(pair, revisions)
+  claim if results.standing(pair, revisions) is :current(score) {
+    (result is :incomparable) == (score.shared < min_shared)
+  }
+
+  if not revisions.has(pair.first) or not revisions.has(pair.second) {
+    return :outstanding(:unusable)
+  }
+
+  match results.standing(pair, revisions) {
+    :new => :outstanding(:new)
+    :stale => :outstanding(:stale)
+    :current(score) => match score.verdict(min_shared) {
+      :distance(distance) => :measured(distance, score.shared)
+      :incomparable => :incomparable
+    }
+  }
+}
+
+// Takes two positions in `languages`, in either order.
+pub fn Snapshot.cell(self, one: Int, other: Int) -> Cell {
+  require one != other
+
+  @rows[max(one, other)][min(one, other)]
+}
