@@ -4,6 +4,7 @@
 import cli
 import io
 import system
+import ./neighbors
 import ./reports
 import ./score { MinShared }
 import ./snapshot { Snapshot }
@@ -16,8 +17,9 @@ const default_min_shared = 20
 data Options { command: Command }
 
 type Command =
-  | work(folder: cli.File, WorkOptions)     // compute outstanding pairs, beside any other workers
+  | work(folder: cli.File, WorkOptions)  // compute outstanding pairs, beside any other workers
   | table(folder: cli.File, ReportOptions)  // print the distance between every two languages
+  | neighbors(folder: cli.File, NeighborOptions)  // print each language's nearest neighbors
 
 data WorkOptions {
   verbose: Bool,  // print a line for each block
@@ -27,9 +29,15 @@ data ReportOptions {
   min_shared: MinShared = default_min_shared,  // a pair that shares fewer meanings is incomparable
 }
 
+data NeighborOptions {
+  count: neighbors.Count = 3,                  // how many neighbors to list, apart from ties
+  min_shared: MinShared = default_min_shared,  // a pair that shares fewer meanings is incomparable
+}
+
 Options is cli.Cli { command as "COMMAND" }
 WorkOptions is cli.Cli { verbose as "-v --verbose" }
 ReportOptions is cli.Cli { min_shared as "--min-shared N" }
+NeighborOptions is cli.Cli { count as "-n --count N", min_shared as "--min-shared N" }
 
 fn work(folder: Path, options: WorkOptions) -> u8 {
   var worker = Worker.new(folder, options.verbose)
@@ -55,6 +63,9 @@ fn run(command: Command) -> u8 {
     :work(folder, options) => work(folder.path(), options)
     :table(folder, options) =>
       print_report(folder.path(), options.min_shared, reports.distance_table)
+    :neighbors(folder, options) => print_report(folder.path(), options.min_shared, snapshot => {
+      reports.nearest_neighbors(snapshot, options.count)
+    })
   }
 }
 

@@ -140,3 +140,40 @@ test "a name can't break the table's columns" with scenarios {
     expect output("table other") == "language\t\"a\tb\"\n\"a\tb\"\t0.000000\n"
   })
 }
+
+test "each language's nearest neighbors are listed in order" with scenarios {
+  with_lists(() => {
+    _ = output("work lists")
+    expect output("neighbors lists -n 2 --min-shared 3") == tabbed([
+      "language rank neighbor distance shared outstanding",
+      "Danish 1 Swedish 0.222222 3 0",
+      "Danish 2 German 0.477778 3 0",
+      "Dutch 1 German 0.394444 3 0",
+      "Dutch 2 Swedish 0.472222 3 0",
+      "German 1 Dutch 0.394444 3 0",
+      "German 2 Swedish 0.422222 3 0",
+      "Swedish 1 Danish 0.222222 3 0",
+      "Swedish 2 German 0.422222 3 0",
+    ])
+  })
+}
+
+test "neighbors share a rank if they tie, and are never stale or incomparable" with scenarios {
+  with_lists(() => {
+    write_file("lists/Gothic.tsv", "dog\thund")
+    write_file("lists/Scanian.tsv", "dog\thund\nsun\tsol\nwater\tvatten")
+    _ = output("work lists")
+    write_file("lists/Dutch.tsv", "dog\thond\nsun\tzon\nwater\twatter")
+    expect output("neighbors lists -n 1 --min-shared 3") == tabbed([
+      "language rank neighbor distance shared outstanding",
+      "Danish 1 Scanian 0.222222 3 1",
+      "Danish 1 Swedish 0.222222 3 1",
+      "Dutch     5",
+      "German 1 Scanian 0.422222 3 1",
+      "German 1 Swedish 0.422222 3 1",
+      "Gothic     1",
+      "Scanian 1 Swedish 0.000000 3 1",
+      "Swedish 1 Scanian 0.000000 3 1",
+    ])
+  })
+}
