@@ -20,6 +20,8 @@ type Command =
   | work(folder: cli.File, WorkOptions)  // compute outstanding pairs, beside any other workers
   | table(folder: cli.File, ReportOptions)  // print the distance between every two languages
   | neighbors(folder: cli.File, NeighborOptions)  // print each language's nearest neighbors
+  | outstanding(folder: cli.File)  // print the pairs that have no current result
+  | status(folder: cli.File, ReportOptions)  // count the pairs that are done and outstanding
 
 data WorkOptions {
   verbose: Bool,  // print a line for each block
@@ -66,6 +68,9 @@ fn run(command: Command) -> u8 {
     :neighbors(folder, options) => print_report(folder.path(), options.min_shared, snapshot => {
       reports.nearest_neighbors(snapshot, options.count)
     })
+    :outstanding(folder) =>
+      print_report(folder.path(), default_min_shared, reports.outstanding_pairs)
+    :status(folder, options) => print_report(folder.path(), options.min_shared, reports.status)
   }
 }
 

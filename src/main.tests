@@ -177,3 +177,47 @@ test "neighbors share a rank if they tie, and are never stale or incomparable" w
     ])
   })
 }
+
+test "outstanding pairs are listed with their reasons" with scenarios {
+  with_lists(() => {
+    _ = output("work lists")
+    expect output("outstanding lists") == tabbed(["first second reason claimed"])
+
+    remove_file("lists/Swedish.tsv")
+    write_file("lists/Dutch.tsv", "dog\thont")
+    write_file("lists/Gothic.tsv", "dog\thunds")
+    write_file("lists/Latin.tsv", "dog canis")
+    expect run_command("outstanding lists") == CommandResult {
+      exit_code: 1,
+      stdout: tabbed([
+        "first second reason claimed",
+        "Danish Dutch stale no",
+        "Danish Gothic new no",
+        "Danish Latin unusable no",
+        "Dutch German stale no",
+        "Dutch Gothic new no",
+        "Dutch Latin unusable no",
+        "German Gothic new no",
+        "German Latin unusable no",
+        "Gothic Latin unusable no",
+      ]),
+      stderr: "everypair: Latin.tsv:1: expected a meaning, a tab and a word\n",
+    }
+  })
+}
+
+test "the status counts each pair once" with scenarios {
+  with_lists(() => {
+    write_file("lists/Gothic.tsv", "dog\thunds")
+    _ = output("work lists")
+    write_file("lists/Dutch.tsv", "dog\thont")
+    expect output("status lists --min-shared 2").lines() == [
+      "languages           5",
+      "pairs              10",
+      "  with a distance   3",
+      "  incomparable      3",
+      "  outstanding       4",
+      "blocks claimed      0",
+    ]
+  })
+}

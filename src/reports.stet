@@ -1,5 +1,7 @@
-// Writes the reports. Their columns have tabs between them, for a spreadsheet or another program.
+// Writes the reports. All but the status have tabs between their columns, for a spreadsheet or
+// another program.
 import csv
+import unicode
 import ./neighbors { Neighbor }
 import ./score { Distance }
 import ./snapshot { Cell, Snapshot }
@@ -61,4 +63,46 @@ pub fn nearest_neighbors(snapshot: Snapshot, count: neighbors.Count) -> Text {
   }
 
   report
+}
+
+// The last column says whether a worker holds the pair's block now.
+pub fn outstanding_pairs(snapshot: Snapshot) -> Text {
+  var report = ""
+  add_row(edit report, ["first", "second", "reason", "claimed"])
+  for row, first in snapshot.languages {
+    for column in row + 1..snapshot.languages.size {
+      :outstanding(reason) = snapshot.cell(row, column) else continue
+      claimed = if snapshot.is_claimed(row, column) { "yes" } else { "no" }
+      add_row(edit report, [first, snapshot.languages[column], reason.name, claimed])
+    }
+  }
+
+  report
+}
+
+pub fn status(snapshot: Snapshot) -> Text {
+  var measured = 0, incomparable = 0, outstanding = 0
+  for row in 0..snapshot.languages.size {
+    for column in 0..row {
+      match snapshot.cell(row, column) {
+        :measured(_, _) => measured += 1
+        :incomparable => incomparable += 1
+        :outstanding(_) => outstanding += 1
+      }
+    }
+  }
+
+  counts: [(Str, Int)] = [
+    ("languages", snapshot.languages.size),
+    ("pairs", measured + incomparable + outstanding),
+    ("  with a distance", measured),
+    ("  incomparable", incomparable),
+    ("  outstanding", outstanding),
+    ("blocks claimed", snapshot.locked_blocks.size),
+  ]
+
+  unicode.format_table(counts.map(((label, count)) => [label, count.with_commas()]), [
+    :left,
+    :right,
+  ])
 }

@@ -12,6 +12,7 @@ pub type Reason = new | stale | unusable
 pub type Snapshot {
   pub readonly languages: List<Text>,
   pub readonly problems: List<Text>,
+  pub readonly locked_blocks: Set<Block>,
 
   // Each pair has one cell, in the row of its later language.
   rows: List<List<Cell>>,
@@ -40,7 +41,12 @@ pub fn Snapshot.read(folder: Path, min_shared: MinShared) -> Snapshot {
     }
   }
 
-  Snapshot { languages, problems: shelf.problems(), rows }
+  Snapshot {
+    languages,
+    problems: shelf.problems(),
+    locked_blocks: Set.of(store.locked_blocks()),
+    rows,
+  }
 }
 
 fn cell_of(pair: Pair, results: Results, revisions: Revisions, min_shared: MinShared) -> Cell {
@@ -68,4 +74,8 @@ pub fn Snapshot.cell(self, one: Int, other: Int) -> Cell {
   require one != other
 
   @rows[max(one, other)][min(one, other)]
+}
+
+pub fn Snapshot.is_claimed(self, one: Int, other: Int) -> Bool {
+  Pair.of(@languages[one], @languages[other]) is some(pair) and @locked_blocks.has(pair.block())
 }
