@@ -1,5 +1,9 @@
 // These tests run the real main on a simulated machine.
-import server/scenarios { CommandResult, remove_file, run_command, write_file }
+import sim
+import tasks
+import server/scenarios {
+  CommandResult, read_file, remove_file, run_command, start_command, wait, write_file,
+}
 
 // Danish and Swedish are in one group, so these six pairs are in four blocks.
 fn with_lists(scene: fn()) {
@@ -219,5 +223,107 @@ test "the status counts each pair once" with scenarios {
       "  outstanding       4",
       "blocks claimed      0",
     ]
+  })
+}
+
+fn table_now() -> Text { output("table lists --min-shared 1") }
+
+fn pairs_compared(summary: Str) -> Int {
+  summary.words().get(1)?.to_int() else panic("it's a worker's summary")
+}
+
+// Dutch is corrected to this in the tests below. It changes all three of Dutch's distances.
+const corrected = "dog\thund\nsun\tzon\nwater\twater"
+
+fn corrected_table() -> Text {
+  tabbed([
+    "language Danish Dutch German Swedish",
+    "Danish 0.000000 0.488889 0.477778 0.222222",
+    "Dutch 0.488889 0.000000 0.311111 0.388889",
+    "German 0.477778 0.311111 0.000000 0.422222",
+    "Swedish 0.222222 0.388889 0.422222 0.000000",
+  ])
+}
+
+// Each of Dutch's pairs has to be right or outstanding, and each of the others has to be right.
+fn expect_only_dutch_outstanding() {
+  (table, expected) = (table_now(), corrected_table())
+  for row, line in expected.lines() {
+    cells = table.lines()[row].split('\t').list()
+    for column, cell in line.split('\t').list() {
+      expect cells[column] == cell or (cells[column] == "outstanding" and (row == 2 or column == 2))
+    }
+  }
+}
+
+test "workers that run at once share the pairs, and compute none twice" with scenarios {
+  with_lists(() => {
+    write_file("lists/Dutch.tsv", corrected)
+    summaries = simulate(only: [], () => tasks.map_index(3, _ => output("work lists")))
+    expect summaries.sum(summary => pairs_compared(summary)) == 6
+    expect table_now() == corrected_table()
+  })
+}
+
+const most_file_operations = 150
+
+test "an edit at any moment of a worker's run never leaves an old distance" with scenarios {
+  with_lists(() => {
+    operation = each(1..=most_file_operations)
+    (run, edit_made) = sim.pause_at_file_operation(
+      operation,
+      1m,
+      () => run_command("work lists"),
+      _ => write_file("lists/Dutch.tsv", corrected),
+    )
+
+    expect run.exit_code == 0
+    if operation == most_file_operations { expect edit_made is none }  // So none was left out.
+    if edit_made is none { return }
+    expect_only_dutch_outstanding()
+
+    // Dutch's three pairs are the only ones that may be computed twice.
+    expect pairs_compared(run.stdout) + pairs_compared(output("work lists")) <= 9
+    expect table_now() == corrected_table()
+  })
+}
+
+test "a worker waits for a block that's held, and takes over when its holder is killed"
+    with scenarios {
+  with_lists(() => {
+    write_file("lists/Dutch.tsv", corrected)
+    _ = sim.pause_at_file_operation(
+      5 * each(3..=12),
+      10m,
+      () => run_command("work lists"),
+      holder => {
+        is_held = output("outstanding lists").contains("\tyes")
+        second = start_command("work lists")
+        wait(1m)
+        expect (second.exit_code() is none) == is_held
+        expect not output("outstanding lists").contains("\tno")
+        expect second.stdout().starts_with("Waiting for 1 block that another worker holds.\n")
+          == is_held
+
+        sim.kill(holder)
+        expect second.wait_for_exit(1s) == 0
+        expect table_now() == corrected_table()
+      },
+    )
+  })
+}
+
+test "a kill, a power cut or a failing disk loses no saved result and harms no list"
+    with scenarios {
+  with_lists(() => {
+    _ = output("work lists")
+    write_file("lists/Dutch.tsv", corrected)
+    run = simulate(() => run_command("work lists"))
+    if run.exit_code == 0 { expect table_now() == corrected_table() }
+    expect_only_dutch_outstanding()
+
+    expect pairs_compared(output("work lists")) <= 3
+    expect table_now() == corrected_table()
+    expect read_file("lists/Dutch.tsv") == corrected
   })
 }

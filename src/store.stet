@@ -25,6 +25,12 @@ fn Store.lock_file(self) -> Path { "{@folder}/locks" }
 // A worker calls this before it locks any block.
 pub fn Store.create(self) { io.make_folders(@folder) }
 
+// A worker that's killed in the middle of a save can leave results that others see, but that a
+// power cut would undo. This makes them last.
+pub fn Store.sync(self) {
+  io.sync(@folder) catch io.Error { reason: :missing, .. } {}
+}
+
 pub fn Store.read(self, block: Block) -> Results {
   file = @results_file(block)
   saved = io.read(file) catch io.Error { reason: :missing, .. } { return Results.new() }

@@ -31,12 +31,24 @@ pub fn Worker.new(folder: Path, is_verbose: Bool) -> Worker {
 // Returns once every pair of usable lists is current. So it outwaits the other workers, and takes
 // over from any that's killed.
 pub fn Worker.catch_up(edit self) {
+  var has_said_why = false
   loop {
     jobs = @plan()
-    if jobs.is_empty() { return }
+    if jobs.is_empty() { return @store.sync() }
     @store.create()
     held_by_others = @work_through(jobs)
-    if held_by_others.size == jobs.size { @wait_for_release(held_by_others) }
+    if held_by_others.size < jobs.size or @wait_for_release(held_by_others) {
+      has_said_why = false
+    } else if not has_said_why {
+      holders = if jobs.size == 1 {
+        "block that another worker holds"
+      } else {
+        "blocks that other workers hold"
+      }
+
+      Console.print("Waiting for {jobs.size} {holders}.")
+      has_said_why = true
+    }
   }
 }
 
@@ -120,11 +132,14 @@ fn Worker.try_block(edit self, block: Block) -> Bool {
   true
 }
 
-fn Worker.wait_for_release(self, blocks: [Block]) {
+// Returns false if all the blocks are still held when it's time for another round.
+fn Worker.wait_for_release(self, blocks: [Block]) -> Bool {
   for _ in 0..polls_between_rounds {
-    if tasks.sleep(lock_poll) is not :woke { return }
-    if not Set.of(@store.locked_blocks()).has_all(Set.of(blocks)) { return }
+    _ = tasks.sleep(lock_poll)
+    if not Set.of(@store.locked_blocks()).has_all(Set.of(blocks)) { return true }
   }
+
+  false
 }
 
 pub fn Worker.summary(self) -> Text {
