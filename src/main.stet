@@ -3,7 +3,9 @@
 // Exits with 1 if a word list is unusable, and with 2 if the command couldn't do its job.
 import cli
 import io
+import sockets
 import system
+import unix { ProcessControl }
 import ./neighbors
 import ./reports
 import ./score { MinShared }
@@ -11,6 +13,10 @@ import ./snapshot { Snapshot }
 import ./worker { Worker }
 
 const default_min_shared = 20
+const lowest_priority = 19
+
+// How long a worker that's asked to stop may take over its last block.
+const grace = 30s
 
 // Compares every pair of word lists in a folder. Each list is a file NAME.tsv, whose lines have a
 // meaning, a tab and a word.
@@ -42,10 +48,20 @@ ReportOptions is cli.Cli { min_shared as "--min-shared N" }
 NeighborOptions is cli.Cli { count as "-n --count N", min_shared as "--min-shared N" }
 
 fn work(folder: Path, options: WorkOptions) -> u8 {
-  var worker = Worker.new(folder, options.verbose)
-  worker.catch_up()
-  Console.print(worker.summary())
-  report_problems(worker.problems())
+  // Workers are for spare time, so they give way to anything else that the user runs.
+  if ProcessControl.nice(lowest_priority) is :failed(reason) {
+    Log.line("everypair: couldn't lower this worker's priority: {reason}")
+  }
+
+  (exit_code, received) = sockets.until_signal([:int, :term, :hup], grace, () => {
+    var worker = Worker.new(folder, options.verbose)
+    worker.catch_up()
+    Console.print(worker.summary())
+    report_problems(worker.problems())
+  })
+
+  if received is some(signal) { Signals.exit_with_signal(signal) }
+  exit_code
 }
 
 fn print_report(folder: Path, min_shared: MinShared, write: fn(Snapshot) -> Text) -> u8 {

@@ -2,7 +2,8 @@
 import sim
 import tasks
 import server/scenarios {
-  CommandResult, read_file, remove_file, run_command, start_command, wait, write_file,
+  CommandResult, becomes_true, set_disk_fault, read_file, remove_file, run_command, start_command,
+  wait, write_file,
 }
 
 // Danish and Swedish are in one group, so these six pairs are in four blocks.
@@ -325,5 +326,21 @@ test "a kill, a power cut or a failing disk loses no saved result and harms no l
     expect pairs_compared(output("work lists")) <= 3
     expect table_now() == corrected_table()
     expect read_file("lists/Dutch.tsv") == corrected
+  })
+}
+
+test "a worker that's asked to stop keeps what it has computed, and says how much" with scenarios {
+  with_lists(() => {
+    write_file("lists/Dutch.tsv", corrected)
+    set_disk_fault(:slow(1s))
+    worker = start_command("work lists")
+    expect becomes_true(5m, () => read_file("lists/.everypair/locks") is not none)
+    worker.signal(:int)
+    expect worker.wait_for_exit(1m) == 130
+    expect worker.stderr() == "" and worker.stdout().contains(" in 1 block,")
+
+    set_disk_fault(:ok)
+    expect pairs_compared(worker.stdout()) + pairs_compared(output("work lists")) == 6
+    expect table_now() == corrected_table()
   })
 }

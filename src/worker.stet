@@ -29,13 +29,12 @@ pub fn Worker.new(folder: Path, is_verbose: Bool) -> Worker {
 }
 
 // Returns once every pair of usable lists is current. So it outwaits the other workers, and takes
-// over from any that's killed.
+// over from any that's killed. If it's canceled, it saves the block in hand and takes no more.
 pub fn Worker.catch_up(edit self) {
   var has_said_why = false
-  loop {
-    jobs = @plan()
-    if jobs.is_empty() { return @store.sync() }
-    @store.create()
+  while tasks.yield_now() {
+    jobs = tasks.uncanceled(forever, () => @plan())
+    if jobs.is_empty() { return }
     held_by_others = @work_through(jobs)
     if held_by_others.size < jobs.size or @wait_for_release(held_by_others) {
       has_said_why = false
@@ -52,6 +51,7 @@ pub fn Worker.catch_up(edit self) {
   }
 }
 
+// Returns the jobs for a round, and readies the store for them.
 fn Worker.plan(edit self) -> List<Job> {
   @shelf.survey()
   revisions = @shelf.revisions()
@@ -65,6 +65,8 @@ fn Worker.plan(edit self) -> List<Job> {
       jobs.push(Job { block, languages: languages_in(outstanding) })
     }
   }
+
+  if jobs.is_empty() { @store.sync() } else { @store.create() }
 
   // Workers that broke ties in the same way would follow each other, and all load the same lists.
   var rng = random.new(u64(Random.below(1 << 32)))
@@ -85,9 +87,9 @@ fn languages_in(pairs: [Pair]) -> List<Text> {
 // Returns the blocks that it couldn't lock.
 fn Worker.work_through(edit self, take jobs: List<Job>) -> List<Block> {
   var held_by_others = List<Block>()
-  while schedule.choose(jobs, @shelf.loaded()) is some(at) {
+  while tasks.yield_now() and schedule.choose(jobs, @shelf.loaded()) is some(at) {
     block = jobs.remove(at).block
-    if not @try_block(block) { held_by_others.push(block) }
+    if not tasks.uncanceled(forever, () => @try_block(block)) { held_by_others.push(block) }
   }
 
   held_by_others
@@ -135,7 +137,7 @@ fn Worker.try_block(edit self, block: Block) -> Bool {
 // Returns false if all the blocks are still held when it's time for another round.
 fn Worker.wait_for_release(self, blocks: [Block]) -> Bool {
   for _ in 0..polls_between_rounds {
-    _ = tasks.sleep(lock_poll)
+    if tasks.sleep(lock_poll) is not :woke { return true }
     if not Set.of(@store.locked_blocks()).has_all(Set.of(blocks)) { return true }
   }
 
