@@ -5,11 +5,13 @@ import cli
 import io
 import sockets
 import system
+import tasks
 import unix { ProcessControl }
 import ./neighbors
 import ./reports
 import ./score { MinShared }
 import ./snapshot { Snapshot }
+import ./watch { ListWatch }
 import ./worker { Worker }
 
 const default_min_shared = 20
@@ -30,6 +32,7 @@ type Command =
   | status(folder: cli.File, ReportOptions)  // count the pairs that are done and outstanding
 
 data WorkOptions {
+  watch: Bool,    // keep running, and redo a list's pairs whenever it's saved
   verbose: Bool,  // print a line for each block
 }
 
@@ -43,7 +46,7 @@ data NeighborOptions {
 }
 
 Options is cli.Cli { command as "COMMAND" }
-WorkOptions is cli.Cli { verbose as "-v --verbose" }
+WorkOptions is cli.Cli { watch as "-w --watch", verbose as "-v --verbose" }
 ReportOptions is cli.Cli { min_shared as "--min-shared N" }
 NeighborOptions is cli.Cli { count as "-n --count N", min_shared as "--min-shared N" }
 
@@ -55,12 +58,32 @@ fn work(folder: Path, options: WorkOptions) -> u8 {
 
   (exit_code, received) = sockets.until_signal([:int, :term, :hup], grace, () => {
     var worker = Worker.new(folder, options.verbose)
-    worker.catch_up()
-    Console.print(worker.summary())
-    report_problems(worker.problems())
+    if options.watch { keep_working(edit worker, folder) } else { work_once(edit worker) }
   })
 
   if received is some(signal) { Signals.exit_with_signal(signal) }
+  exit_code
+}
+
+fn work_once(edit worker: Worker) -> u8 {
+  worker.catch_up()
+  Console.print(worker.take_tally().summary())
+  report_problems(worker.problems())
+}
+
+// Runs until it's canceled. After the first pass, it prints only news.
+fn keep_working(edit worker: Worker, folder: Path) -> u8 {
+  var watch = ListWatch.start(folder)
+  var exit_code = work_once(edit worker)
+  while not tasks.is_canceled() {
+    known_problems = worker.problems()
+    watch.wait()
+    worker.catch_up()
+    tally = worker.take_tally()
+    if tally.pairs > 0 { Console.print(tally.summary()) }
+    if worker.problems() != known_problems { exit_code = report_problems(worker.problems()) }
+  }
+
   exit_code
 }
 

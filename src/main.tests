@@ -344,3 +344,43 @@ test "a worker that's asked to stop keeps what it has computed, and says how muc
     expect table_now() == corrected_table()
   })
 }
+
+test "a watching worker redoes an edited list's pairs, and loads only that list" with scenarios {
+  with_lists(() => {
+    worker = start_command("work lists --watch")
+    wait(5s)
+    write_file("lists/Dutch.tsv", "dog hund")
+    wait(5m)
+    expect worker.stderr() == "everypair: Dutch.tsv:1: expected a meaning, a tab and a word\n"
+
+    write_file("lists/Dutch.tsv", corrected)
+    wait(2s)
+    expect table_now() == corrected_table()
+    write_file("lists/Dutch.tsv", "dog\thond")
+    wait(2s)
+    worker.signal(:term)
+    expect worker.wait_for_exit(1s) == 143
+    expect worker.stdout().lines() == [
+      "Compared 6 pairs in 4 blocks, and loaded 4 lists.",
+      "Compared 3 pairs in 2 blocks, and loaded 1 list.",
+      "Compared 3 pairs in 2 blocks, and loaded 1 list.",
+    ]
+  })
+}
+
+test "a watching worker misses no edit, whenever it's made" with scenarios {
+  with_lists(() => {
+    _ = sim.pause_at_file_operation(
+      each(1..=most_file_operations),
+      1m,
+      () => {
+        _ = start_command("work lists --watch")
+        wait(5s)
+      },
+      _ => write_file("lists/Dutch.tsv", corrected),
+    )
+
+    if read_file("lists/Dutch.tsv") != corrected { return }
+    expect table_now() == corrected_table()
+  })
+}

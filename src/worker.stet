@@ -20,9 +20,10 @@ pub type Worker {
   store: Store,
   ruler: Ruler,
   is_verbose: Bool,
-  pair_count: Int = 0,
-  block_count: Int = 0,
+  tally: Tally = Tally {},
 }
+
+pub data Tally { pairs: Int = 0, blocks: Int = 0, loads: Int = 0 }
 
 pub fn Worker.new(folder: Path, is_verbose: Bool) -> Worker {
   Worker { shelf: Shelf.new(folder), store: Store.new(folder), ruler: Ruler.new(), is_verbose }
@@ -109,6 +110,8 @@ fn Worker.try_block(edit self, block: Block) -> Bool {
   loads_before = @shelf.load_count
   needed = languages_in(outstanding)
   for language in needed { @shelf.load(language) }
+  loads = @shelf.load_count - loads_before
+  @tally.loads += loads
 
   var computed = 0
   for pair in outstanding {
@@ -123,10 +126,9 @@ fn Worker.try_block(edit self, block: Block) -> Bool {
   results.keep_only(Set.of(@shelf.languages()))
   locked.save(results)
 
-  @pair_count += computed
-  @block_count += 1
+  @tally.pairs += computed
+  @tally.blocks += 1
   if @is_verbose {
-    loads = @shelf.load_count - loads_before
     lists = "{loads.with_noun("list", "lists")} loaded, {needed.size - loads} reused"
     Console.print("Block {block.name()}: {computed.with_noun("pair", "pairs")}, {lists}")
   }
@@ -144,10 +146,12 @@ fn Worker.wait_for_release(self, blocks: [Block]) -> Bool {
   false
 }
 
-pub fn Worker.summary(self) -> Text {
-  pairs = @pair_count.with_noun("pair", "pairs")
-  blocks = @block_count.with_noun("block", "blocks")
-  "Compared {pairs} in {blocks}, and loaded {@shelf.load_count.with_noun("list", "lists")}."
+// Returns what the worker has done since the last call.
+pub fn Worker.take_tally(edit self) -> Tally { replace(edit @tally, Tally {}) }
+
+pub fn Tally.summary(self) -> Text {
+  (pairs, blocks) = (@pairs.with_noun("pair", "pairs"), @blocks.with_noun("block", "blocks"))
+  "Compared {pairs} in {blocks}, and loaded {@loads.with_noun("list", "lists")}."
 }
 
 pub fn Worker.problems(self) -> List<Text> { @shelf.problems() }
