@@ -269,6 +269,7 @@ test "workers that run at once share the pairs, and compute none twice" with sce
 const most_file_operations = 150
 
 test "an edit at any moment of a worker's run never leaves an old distance" with scenarios {
+  run_as_written()  // The shorter tests above try the same code on damaged inputs.
   with_lists(() => {
     operation = each(1..=most_file_operations)
     (run, edit_made) = sim.pause_at_file_operation(
@@ -382,5 +383,98 @@ test "a watching worker misses no edit, whenever it's made" with scenarios {
 
     if read_file("lists/Dutch.tsv") != corrected { return }
     expect table_now() == corrected_table()
+  })
+}
+
+// The rest is a model of the whole program, which calls none of its code.
+table Language | title: Str {
+  danish       | "Danish"
+  dutch        | "Dutch"
+  german       | "German"
+  swedish      | "Swedish"
+}
+
+type Meaning = dog | sun | water
+type Spelling = a | ab | ba | abc | cbab
+type Lines = List<(Meaning, Spelling)>
+type Step = write(Language, Lines) | remove(Language) | work
+
+data ModelList { lines: Lines, is_edited: Bool }
+
+fn model_edits(from: [u8], to: [u8]) -> Int {
+  if from.is_empty() or to.is_empty() { return from.size + to.size }
+  skipped = 1 + min(model_edits(from[1..], to), model_edits(from, to[1..]))
+  min(skipped, model_edits(from[1..], to[1..]) + Int(from[0] != to[0]))
+}
+
+fn model_cell(one: ModelList, other: ModelList) -> Text {
+  if one.is_edited or other.is_edited { return "outstanding" }
+  var distances = List<F64>()
+  for meaning in Meaning.all {
+    var closest: F64? = none
+    for (our_meaning, our) in one.lines {
+      for (their_meaning, their) in other.lines {
+        if our_meaning != meaning or their_meaning != meaning { continue }
+        share = F64(model_edits(our.name, their.name)) / F64(max(our.name.size, their.name.size))
+        closest = min(share, closest else 1.0)
+      }
+    }
+
+    if closest is some(distance) { distances.push(distance) }
+  }
+
+  if distances.size < 2 {
+    "incomparable"
+  } else {
+    (distances.sum() / F64(distances.size)).to_fixed(6)
+  }
+}
+
+fn model_table(lists: Map<Language, ModelList>) -> Text {
+  present = Language.all.filter(language => lists.has(language))
+  var table = "language" + present.map(language => "\t{language.title}").join("") + "\n"
+  for row in present {
+    table.add(row.title)
+    for column in present {
+      table.add(
+        if row == column { "\t0.000000" } else { "\t" + model_cell(lists[row], lists[column]) }
+      )
+    }
+
+    table.add("\n")
+  }
+
+  table
+}
+
+test "after any edits, the table and the work done match a model" (
+  first_lists: [Lines; 4],
+  steps: List<Step>,
+) with scenarios {
+  with_lists(() => {
+    var lists = Map<Language, ModelList>()
+    setup = Language.all.map(language => Step.write(language, first_lists[Int(language)]))
+    for number, step in setup + [Step.work] + steps.first_items(8) {
+      match step {
+        :write(language, lines) => {
+          // The comment makes every write an edit, even one that has the same words.
+          text = lines.map(((meaning, word)) => "{meaning.name}\t{word.name}\n").join("")
+          write_file("lists/{language.title}.tsv", "# {number}\n{text}")
+          lists[language] = ModelList { lines, is_edited: true }
+        }
+        :remove(language) => {
+          if lists.swap_remove(language) is not none { remove_file("lists/{language.title}.tsv") }
+        }
+        :work => {
+          (all, kept) = (lists.size, lists.count((_, list) => not list.is_edited))
+          expect pairs_compared(output("work lists")) == (all * (all - 1) - kept * (kept - 1)) / 2
+          for _, edit list in lists { list.is_edited = false }
+        }
+      }
+
+      if number >= setup.size {
+        expect output("table lists --min-shared 2") == model_table(lists)
+      }
+    }
   })
 }
