@@ -1,3 +1,5 @@
+import random
+
 fn distance(from: Str, to: Str) -> Int {
   var ruler = Ruler.new()
   ruler.measure(from.bytes.map(byte => Letter(byte)), to.bytes.map(byte => Letter(byte)))
@@ -27,5 +29,15 @@ test "one ruler agrees with the definition, pair after pair" (pairs: List<(Short
   for (first, second) in pairs.first_items(5) {
     (from, to) = (first.map(letter => Letter(letter)), second.map(letter => Letter(letter)))
     expect ruler.measure(from, to) == by_definition(from, to)
+  }
+}
+
+test "the two methods agree on words that fill the bits, or don't fit" (seed: u64) {
+  var rng = random.new(seed), ruler = Ruler.new()
+  for size in [1, 31, 32, 33, 63, 64, 65, 130] {
+    from = List.filled_by(size, _ => Letter(rng.below(4)))
+    to = List.filled_by(rng.below(140), _ => Letter(rng.below(6)))
+    expect ruler.measure(from, to) == ruler.measure_by_rows(from, to)
+    expect ruler.measure(to, from) == ruler.measure_by_rows(from, to)
   }
 }
