@@ -11,6 +11,8 @@ pub data Neighbor { position: Int, distance: Distance, shared: Size }
 pub fn nearest(candidates: [Neighbor], count: Count) -> List<Neighbor> {
   claim every kept in result { candidates.has(kept) }
   claim result.size >= min(count, candidates.size)
+  claim every at in 1..result.size { result[at - 1].distance <= result[at].distance }
+  claim every at in count..result.size { result[at].distance == result[count - 1].distance }
 
   // Nobody who's left out is as near as somebody who's listed.
   claim every candidate in candidates {

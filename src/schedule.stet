@@ -23,9 +23,10 @@ pub fn choose(jobs: [Job], loaded: Set<Text>) -> Int? {
   }
 
   // If it has to load some, it reuses as many as it can.
-  claim if result is some(at) and not jobs[at].is_ready(loaded) {
+  claim if result is some(at) and any needed in jobs[at].languages { not loaded.has(needed) } {
     every job in jobs {
-      job.reused(loaded) <= jobs[at].languages.count(name => loaded.has(name))
+      job.languages.count(name => loaded.has(name))
+        <= jobs[at].languages.count(name => loaded.has(name))
     }
   }
 
