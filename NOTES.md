@@ -20,3 +20,20 @@ SPEC.md leaves these open. Each has the answer that the program gives today.
 5. A worker takes a block whose lists it has already loaded before one that makes it load more.
 6. I can kill a worker at any moment. I lose only the block that it was on, and another takes it.
 7. My word lists are never changed.
+
+## Other rules
+- Meanings match whatever their case, but case matters in words, as it does in X-SAMPA and ASJP.
+- A space inside a word counts as a letter.
+- Hidden files and subfolders' files aren't lists. A link that leads out of the folder is unusable.
+- A list with a mistake in any line, such as a missing tab or a third column, is unusable until it's
+  mended. Its first mistake is reported.
+- Undoing an edit makes the old results current again, unless a worker has replaced them.
+- Renaming a list makes it a new language. A removed language leaves the reports at once, and its
+  results leave the disk when their blocks are next saved.
+- Distances are rounded to six places. Neighbors that tie there share a rank, and are all listed,
+  even beyond `-n`. A language that has no neighbors gets a row with empty cells.
+- The table's diagonal is always 0.
+- A damaged block of results gets a warning, and its pairs are outstanding again.
+- A worker waits for blocks that others hold, even if the holder is suspended, and says so after 5 s.
+- A worker that's asked to stop has 30 s to finish its block, and a second Ctrl-C ends it at once.
+- A watching worker also looks at the lists once a minute, in case it wasn't told of a change.
