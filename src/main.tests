@@ -268,38 +268,40 @@ test "workers that run at once share the pairs, and compute none twice" with sce
 
 const most_file_operations = 150
 
+// Runs the test once for each file operation that `run` makes, and calls `interrupt` while its
+// process is paused just before that one. Returns none if `run` ended first.
+fn interrupted<T>(run: concurrent fn() -> T, interrupt: concurrent fn(Int)) -> T? {
+  operation = each(1..=most_file_operations)
+  (result, interruption) = sim.pause_at_file_operation(operation, 10m, run, interrupt)
+  if operation == 1 { expect interruption is not none }
+  if operation == most_file_operations { expect interruption is none }  // So none was left out.
+  if interruption is none { none } else { result }
+}
+
 test "an edit at any moment of a worker's run never leaves an old distance" with scenarios {
   run_as_written()  // The shorter tests above try the same code on damaged inputs.
   with_lists(() => {
-    operation = each(1..=most_file_operations)
-    (run, edit_made) = sim.pause_at_file_operation(
-      operation,
-      1m,
-      () => run_command("work lists"),
-      _ => write_file("lists/Dutch.tsv", corrected),
-    )
-
-    expect run.exit_code == 0
-    if operation == most_file_operations { expect edit_made is none }  // So none was left out.
-    if edit_made is none { return }
+    summary = interrupted(() => output("work lists"), _ => write_file("lists/Dutch.tsv", corrected))
+      else return
     expect_only_dutch_outstanding()
 
     // Dutch's three pairs are the only ones that may be computed twice.
-    expect pairs_compared(run.stdout) + pairs_compared(output("work lists")) <= 9
+    expect pairs_compared(summary) + pairs_compared(output("work lists")) <= 9
     expect table_now() == corrected_table()
   })
 }
+
+fn outstanding_count() -> Int { output("outstanding lists").lines().size - 1 }
 
 test "a worker waits for a block that's held, and takes over when its holder is killed"
     with scenarios {
   with_lists(() => {
     write_file("lists/Dutch.tsv", corrected)
-    _ = sim.pause_at_file_operation(
-      5 * each(3..=12),
-      10m,
+    _ = interrupted(
       () => run_command("work lists"),
       holder => {
         is_held = output("outstanding lists").contains("\tyes")
+        left_to_do = outstanding_count()
         second = start_command("work lists")
         wait(1m)
         expect (second.exit_code() is none) == is_held
@@ -309,6 +311,7 @@ test "a worker waits for a block that's held, and takes over when its holder is 
 
         sim.kill(holder)
         expect second.wait_for_exit(1s) == 0
+        expect pairs_compared(second.stdout().lines().last() else "") == left_to_do
         expect table_now() == corrected_table()
       },
     )
@@ -371,18 +374,17 @@ test "a watching worker redoes an edited list's pairs, and loads only that list"
 
 test "a watching worker misses no edit, whenever it's made" with scenarios {
   with_lists(() => {
-    _ = sim.pause_at_file_operation(
-      each(1..=most_file_operations),
-      1m,
+    worker = interrupted(
       () => {
-        _ = start_command("work lists --watch")
-        wait(5s)
+        started = start_command("work lists --watch")
+        wait(5s)  // That's too short for the look that it takes once a minute.
+        started
       },
       _ => write_file("lists/Dutch.tsv", corrected),
-    )
+    ) else return
 
-    if read_file("lists/Dutch.tsv") != corrected { return }
     expect table_now() == corrected_table()
+    expect worker.exit_code() is none and worker.stderr() == ""
   })
 }
 
