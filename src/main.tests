@@ -1,9 +1,10 @@
 // These tests run the real main on a simulated machine.
+import file_details
 import sim
 import tasks
 import server/scenarios {
-  CommandResult, becomes_true, set_disk_fault, read_file, remove_file, run_command, start_command,
-  wait, write_file,
+  CommandResult, becomes_true, main_host, set_disk_fault, read_file, remove_file, run_command,
+  start_command, wait, write_file,
 }
 
 // Danish and Swedish are in one group, so these six pairs are in four blocks.
@@ -269,20 +270,22 @@ test "workers that run at once share the pairs, and compute none twice" with sce
 const most_file_operations = 150
 
 // Runs the test once for each file operation that `run` makes, and calls `interrupt` while its
-// process is paused just before that one. Returns none if `run` ended first.
-fn interrupted<T>(run: concurrent fn() -> T, interrupt: concurrent fn(Int)) -> T? {
+// process is paused just before that one. Returns both results, or none if `run` ended first.
+fn interrupted<A, B>(run: concurrent fn() -> A, interrupt: concurrent fn(Int) -> B) -> (A, B)? {
   operation = each(1..=most_file_operations)
   (result, interruption) = sim.pause_at_file_operation(operation, 10m, run, interrupt)
   if operation == 1 { expect interruption is not none }
   if operation == most_file_operations { expect interruption is none }  // So none was left out.
-  if interruption is none { none } else { result }
+  (result, try take interruption)
 }
 
 test "an edit at any moment of a worker's run never leaves an old distance" with scenarios {
   run_as_written()  // The shorter tests above try the same code on damaged inputs.
   with_lists(() => {
-    summary = interrupted(() => output("work lists"), _ => write_file("lists/Dutch.tsv", corrected))
-      else return
+    (summary, _) = interrupted(
+      () => output("work lists"),
+      _ => write_file("lists/Dutch.tsv", corrected),
+    ) else return
     expect_only_dutch_outstanding()
 
     // Dutch's three pairs are the only ones that may be computed twice.
@@ -315,6 +318,72 @@ test "a worker waits for a block that's held, and takes over when its holder is 
         expect table_now() == corrected_table()
       },
     )
+  })
+}
+
+// An edit can keep a file's size and time, as two saves within a tick of the disk's clock do.
+fn correct_dutch(keeps_time: Bool) {
+  main_host().run_function(() => {
+    file: Path = "lists/Dutch.tsv"
+    before = io.stat(file) else panic("it's there")
+    io.open_to_write(file).write_at(0, corrected)
+    if keeps_time {
+      file_details.set_times(file, before.modified, before.modified)
+    }
+
+    expect (io.stat(file) == before) == keeps_time
+  })
+}
+
+test "a worker that has an old revision doesn't replace another's results from the new one"
+    with scenarios {
+  run_as_written()
+  with_lists(() => {
+    keeps_time = each(false, true)
+    (summary, (owed, in_hand)) = interrupted(
+      () => output("work lists"),
+      _ => {
+        saved = 6 - outstanding_count()
+        in_hand = output("outstanding lists")
+          .lines()
+          .count(line => { line.contains("Dutch") and line.ends_with("\tyes") })
+
+        // A second worker does all that it can with the new revision, and is killed.
+        correct_dutch(keeps_time)
+        second = start_command("work lists")
+        wait(1s)
+        second.signal(:kill)
+        expect not output("outstanding lists").contains("\tno")
+        (saved + outstanding_count(), in_hand)
+      },
+    ) else return
+
+    // The first does what was left. It repeats only those of Dutch's pairs that it was working on.
+    expect owed <= pairs_compared(summary) <= owed + in_hand
+    expect table_now() == corrected_table()
+  })
+}
+
+test "workers race an edit, and any of them may be killed" with scenarios {
+  with_lists(() => {
+    _ = output("work lists")
+    write_file("lists/Dutch.tsv", "dog\thont\nsun\tzon\nwater\twater")
+    runs = simulate(only: [:process_crash], () => tasks.map_index(3, number => {
+      if number == 2 {
+        sim.sleep(sim.one_of([10ms, 0s, 100ms]))
+        correct_dutch(keeps_time: sim.one_of([true, false]))
+      }
+
+      run_command("work lists")
+    }))
+
+    // The last worker began after the edit, so if it finished, nobody has undone its results.
+    expect runs.all(run => run.stderr == "" and run.exit_code is 0 | 137)
+    if runs[2].exit_code == 0 { expect table_now() == corrected_table() }
+    expect_only_dutch_outstanding()
+    left_to_do = outstanding_count()
+    expect pairs_compared(output("work lists")) == left_to_do
+    expect table_now() == corrected_table()
   })
 }
 
@@ -374,7 +443,7 @@ test "a watching worker redoes an edited list's pairs, and loads only that list"
 
 test "a watching worker misses no edit, whenever it's made" with scenarios {
   with_lists(() => {
-    worker = interrupted(
+    (worker, _) = interrupted(
       () => {
         started = start_command("work lists --watch")
         wait(5s)  // That's too short for the look that it takes once a minute.

@@ -50,6 +50,26 @@ pub fn Results.outstanding(self, among: [Pair], revisions: Revisions) -> List<Pa
   among.filter(pair => not @is_current(pair, revisions))
 }
 
+// Returns the languages that some result has at another revision. Either that result is stale, or
+// the caller has missed an edit.
+pub fn Results.disputed(self, believed: Revisions) -> Set<Text> {
+  // Outside of these, the caller is right about the lists of every result that's really current.
+  claim every pair: Pair, actual: Revisions {
+    if @is_current(pair, actual) {
+      (result.has(pair.first) or believed.get(pair.first) == actual.get(pair.first))
+        and (result.has(pair.second) or believed.get(pair.second) == actual.get(pair.second))
+    }
+  }
+
+  var languages = Set<Text>()
+  for pair, tagged in @by_pair {
+    if believed.get(pair.first) != tagged.first { _ = languages.add(pair.first) }
+    if believed.get(pair.second) != tagged.second { _ = languages.add(pair.second) }
+  }
+
+  languages
+}
+
 // Compares the lists of the pair's first and second languages, and replaces the pair's result.
 pub fn Results.compute(edit self, edit ruler: Ruler, pair: Pair, first: Edition, second: Edition) {
   // The lists may have been edited while this ran. Whatever they're at by then, the result is

@@ -33,6 +33,12 @@ test "an edit leaves only its own pairs outstanding, and undoing it brings them 
   expect results.outstanding(all, revisions_of([("a", hund), ("b", hond), ("c", koira)])) == []
 }
 
+test "only a list that's at another revision is disputed" {
+  results = three_results()
+  expect results.disputed(revisions_of([("a", hund), ("b", hond), ("c", koira)])).is_empty()
+  expect results.disputed(revisions_of([("a", hund), ("b", hund), ("c", koira)])) == Set.of(["b"])
+}
+
 test "two lists that trade contents aren't mistaken for each other" {
   traded = revisions_of([("a", hond), ("b", hund)])
   expect three_results().standing(pair_of("a", "b"), traded) is :stale

@@ -46,6 +46,13 @@ pub fn Shelf.refresh(edit self, block: Block) {
   }
 }
 
+// Hashes these lists, even if their files look the same. It skips any that have been removed.
+pub fn Shelf.recheck(edit self, languages: Set<Text>) {
+  for language in languages {
+    if @entries.has(language) { @examine(language) }
+  }
+}
+
 // Parses a list if that hasn't been done. It may turn out to be unusable, or at a newer revision.
 pub fn Shelf.load(edit self, language: Str) {
   if @entries.get(language)?.state is not some(:unloaded(_)) { return }

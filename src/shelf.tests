@@ -47,6 +47,15 @@ test "a refresh doesn't read lists that look the same" {
   expect Fs.read.calls.size == 2
 }
 
+test "a recheck reads only the lists that it's given, and doesn't bring back one that's gone" {
+  var shelf = surveyed()
+  io.save("lists/Dutch.tsv", "dog\thont")
+  shelf.recheck(Set.of(["Dutch", "Gothic"]))
+  expect Fs.read.calls.size == 3
+  expect shelf.revisions().get("Dutch") == Revision.of("dog\thont")
+  expect shelf.languages() == ["Danish", "Dutch"]
+}
+
 test "a list that's edited between the survey and the load has the revision that was loaded" {
   var shelf = surveyed()
   io.save("lists/Dutch.tsv", "dog\thont")

@@ -104,6 +104,10 @@ fn Worker.try_block(edit self, block: Block) -> Bool {
   // the last holder's work nor replaces it with results from older lists.
   @shelf.refresh(block)
   var results = @store.read(block)
+
+  // A refresh misses an edit that keeps a file's size and time. Another worker's results from after
+  // that edit would then look stale.
+  @shelf.recheck(results.disputed(@shelf.revisions()))
   revisions = @shelf.revisions()
   outstanding = results.outstanding(block.pairs(revisions.keys()), revisions)
 
