@@ -6,6 +6,7 @@ import server/scenarios {
   CommandResult, becomes_true, main_host, set_disk_fault, read_file, remove_file, run_command,
   start_command, wait, write_file,
 }
+import ./model { Draft, Language, Lines, Model }
 
 // Danish and Swedish are in one group, so these six pairs are in four blocks.
 fn with_lists(scene: fn()) {
@@ -457,95 +458,121 @@ test "a watching worker misses no edit, whenever it's made" with scenarios {
   })
 }
 
-// The rest is a model of the whole program, which calls none of its code.
-table Language | title: Str {
-  danish       | "Danish"
-  dutch        | "Dutch"
-  german       | "German"
-  swedish      | "Swedish"
+type Step =
+  | write(Language, Lines)
+  | toggle_comment(Language)
+  | toggle_mistake(Language)
+  | remove(Language)
+  | rename(from: Language, to: Language)
+  | undo  // Puts back the file that was changed last, and then the one before.
+  | work
+
+// The folder of lists on the simulated disk, and the model's picture of it.
+type Folder { model: Model, history: List<(Language, Draft?)> = [] }
+
+fn list_file(language: Language) -> Text { "lists/{language.title}.tsv" }
+
+fn Folder.put(edit self, language: Language, draft: Draft?) {
+  if draft is some(saved) {
+    write_file(list_file(language), saved.contents())
+  } else if read_file(list_file(language)) is not none {
+    remove_file(list_file(language))
+  }
+
+  @model.set(language, draft)
 }
 
-type Meaning = dog | sun | water
-type Spelling = a | ab | ba | abc | cbab
-type Lines = List<(Meaning, Spelling)>
-type Step = write(Language, Lines) | remove(Language) | work
-
-data ModelList { lines: Lines, is_edited: Bool }
-
-fn model_edits(from: [u8], to: [u8]) -> Int {
-  if from.is_empty() or to.is_empty() { return from.size + to.size }
-  skipped = 1 + min(model_edits(from[1..], to), model_edits(from, to[1..]))
-  min(skipped, model_edits(from[1..], to[1..]) + Int(from[0] != to[0]))
+fn Folder.change(edit self, language: Language, draft: Draft?) {
+  @history.push((language, @model.draft(language)))
+  @put(language, draft)
 }
 
-fn model_cell(one: ModelList, other: ModelList) -> Text {
-  if one.is_edited or other.is_edited { return "outstanding" }
-  var distances = List<F64>()
-  for meaning in Meaning.all {
-    var closest: F64? = none
-    for (our_meaning, our) in one.lines {
-      for (their_meaning, their) in other.lines {
-        if our_meaning != meaning or their_meaning != meaning { continue }
-        share = F64(model_edits(our.name, their.name)) / F64(max(our.name.size, their.name.size))
-        closest = min(share, closest else 1.0)
-      }
+fn Folder.take_step(edit self, step: Step) {
+  match step {
+    :write(language, lines) => @change(language, Draft { lines })
+    :toggle_comment(language) => if @model.draft(language) is some(draft) {
+      @change(language, Draft { ..draft, has_comment: not draft.has_comment })
     }
-
-    if closest is some(distance) { distances.push(distance) }
-  }
-
-  if distances.size < 2 {
-    "incomparable"
-  } else {
-    (distances.sum() / F64(distances.size)).to_fixed(6)
-  }
-}
-
-fn model_table(lists: Map<Language, ModelList>) -> Text {
-  present = Language.all.filter(language => lists.has(language))
-  var table = "language" + present.map(language => "\t{language.title}").join("") + "\n"
-  for row in present {
-    table.add(row.title)
-    for column in present {
-      table.add(
-        if row == column { "\t0.000000" } else { "\t" + model_cell(lists[row], lists[column]) }
-      )
+    :toggle_mistake(language) => if @model.draft(language) is some(draft) {
+      @change(language, Draft { ..draft, has_mistake: not draft.has_mistake })
     }
-
-    table.add("\n")
+    :remove(language) => @change(language, none)
+    :rename(from, to) => if @model.draft(from) is some(draft) {
+      @change(from, none)
+      @change(to, draft)
+    }
+    :undo => if @history.pop() is some((language, draft)) { @put(language, draft) }
+    :work => {
+      run = run_command("work lists")
+      expect run == @report(run.stdout)
+      expect pairs_compared(run.stdout) == @model.work()
+    }
   }
-
-  table
 }
 
-test "after any edits, the table and the work done match a model" (
-  first_lists: [Lines; 4],
-  steps: List<Step>,
-) with scenarios {
+// Returns how a command should end if it prints this.
+fn Folder.report(self, stdout: Text) -> CommandResult {
+  stderr = @model.warnings()
+  CommandResult { exit_code: Int(stderr != ""), stdout, stderr }
+}
+
+fn Folder.expect_same_reports(self, count: Int, min_shared: Int) {
+  minimum = "--min-shared {min_shared}"
+  expect run_command("table lists {minimum}") == @report(@model.table(min_shared))
+  expect run_command("neighbors lists -n {count} {minimum}")
+    == @report(@model.neighbors(count, min_shared))
+  expect run_command("outstanding lists") == @report(@model.outstanding())
+  expect run_command("status lists {minimum}") == @report(@model.status(min_shared))
+  for language in Language.all {
+    expect read_file(list_file(language)) == @model.draft(language)?.contents()
+  }
+}
+
+fn expect_same_as_model(first_lists: [Lines; 4], steps: [Step], count: Int, min_shared: Int) {
   with_lists(() => {
-    var lists = Map<Language, ModelList>()
-    setup = Language.all.map(language => Step.write(language, first_lists[Int(language)]))
-    for number, step in setup + [Step.work] + steps.first_items(8) {
-      match step {
-        :write(language, lines) => {
-          // The comment makes every write an edit, even one that has the same words.
-          text = lines.map(((meaning, word)) => "{meaning.name}\t{word.name}\n").join("")
-          write_file("lists/{language.title}.tsv", "# {number}\n{text}")
-          lists[language] = ModelList { lines, is_edited: true }
-        }
-        :remove(language) => {
-          if lists.swap_remove(language) is not none { remove_file("lists/{language.title}.tsv") }
-        }
-        :work => {
-          (all, kept) = (lists.size, lists.count((_, list) => not list.is_edited))
-          expect pairs_compared(output("work lists")) == (all * (all - 1) - kept * (kept - 1)) / 2
-          for _, edit list in lists { list.is_edited = false }
-        }
-      }
+    var folder = Folder { model: Model.new() }
+    for language in Language.all {
+      folder.put(language, Draft { lines: first_lists[Int(language)] })
+    }
 
-      if number >= setup.size {
-        expect output("table lists --min-shared 2") == model_table(lists)
-      }
+    for step in [Step.work] + steps {
+      folder.take_step(step)
+      folder.expect_same_reports(count, min_shared)
     }
   })
+}
+
+type UpToThree = Int where 1 <= it <= 3
+
+test "after any edits, every report and the work done match a model" (
+  first_lists: [Lines; 4],
+  steps: List<Step>,
+  count: UpToThree,
+  min_shared: UpToThree,
+) with scenarios {
+  expect_same_as_model(first_lists, steps.first_items(8), count, min_shared)
+}
+
+// Generated steps seldom line up like these.
+test "so they do when a change is undone, whether or not a worker ran in between" with scenarios {
+  run_as_written()
+  first_lists: [Lines; 4] = [
+    [(:dog, :ab), (:sun, :abc)],
+    [(:dog, :ba), (:sun, :abc), (:water, :a)],
+    [(:dog, :cbab), (:water, :ab)],
+    [(:dog, :ab), (:sun, :abc), (:water, :cbab)],
+  ]
+
+  change: Step = each(
+    :write(:dutch, [(:dog, :a), (:sun, :ba)]),
+    :write(:dutch, first_lists[1]),
+    :toggle_comment(:danish),
+    :toggle_mistake(:danish),
+    :remove(:danish),
+    :rename(:danish, :swedish),
+    :rename(:german, :dutch),
+  )
+
+  meanwhile: List<Step> = each([], [:work], [:toggle_comment(:swedish), :work])
+  expect_same_as_model(first_lists, [change] + meanwhile + [:undo, :undo, :undo, :work], 1, 2)
 }

@@ -1,0 +1,187 @@
+// A model of the whole program, written from README.md and NOTES.md. It calls none of the
+// program's code. main.tests takes the same steps in both, and compares all that they print.
+pub table Language | title: Str {
+  danish           | "Danish"
+  dutch            | "Dutch"
+  german           | "German"
+  swedish          | "Swedish"
+}
+
+pub type Meaning = dog | sun | water
+pub type Spelling = a | ab | ba | abc | cbab
+pub type Lines = List<(Meaning, Spelling)>
+
+// Two drafts are equal just when their bytes are.
+pub data Draft { lines: Lines, has_comment: Bool = false, has_mistake: Bool = false }
+
+pub fn Draft.contents(self) -> Text {
+  var text = if @has_mistake { "no tab\n" } else { "" }
+  if @has_comment { text.add("# checked\n") }
+  for (meaning, word) in @lines { text.add("{meaning.name}\t{word.name}\n") }
+  text
+}
+
+// A pair's languages are in order, and so are the drafts that were last compared for it.
+pub type Model {
+  drafts: Map<Language, Draft> = Map(),
+  compared: Map<(Language, Language), (Draft, Draft)> = Map(),
+}
+
+type Cell = measured(millionths: Int, shared: Int) | incomparable | outstanding(Text)
+
+pub fn Model.new() -> Model { Model {} }
+
+pub fn Model.draft(self, language: Language) -> Draft? { copy @drafts.get(language) }
+
+pub fn Model.set(edit self, language: Language, draft: Draft?) {
+  if draft is some(saved) { @drafts[language] = saved } else { _ = @drafts.swap_remove(language) }
+}
+
+fn Model.languages(self) -> List<Language> { Language.all.filter(it => @drafts.has(it)) }
+
+fn Model.pairs(self) -> List<(Language, Language)> {
+  @languages().flat_map(first => {
+    @languages().filter(second => Int(first) < Int(second)).map(second => (first, second))
+  })
+}
+
+// Danish and Swedish are in one group, and each of the others has its own.
+fn block_of(pair: (Language, Language)) -> List<Int> {
+  [pair.0, pair.1].map(language => if language is :swedish { 0 } else { Int(language) }).sorted()
+}
+
+// Returns how many pairs it compared.
+pub fn Model.work(edit self) -> Int {
+  due = @pairs()
+    .filter(((first, second)) => @cell(first, second, 1) is :outstanding("new" | "stale"))
+  for (first, second) in due {
+    @compared[(first, second)] = (@drafts[first], @drafts[second])
+  }
+
+  // A removed language's results go when their blocks are saved.
+  present = @pairs()
+  @compared.retain((pair, _) => {
+    present.has(pair) or not due.any(other => block_of(other) == block_of(pair))
+  })
+
+  due.size
+}
+
+fn edits(from: [u8], to: [u8]) -> Int {
+  if from.is_empty() or to.is_empty() { return from.size + to.size }
+  skipped = 1 + min(edits(from[1..], to), edits(from, to[1..]))
+  min(skipped, edits(from[1..], to[1..]) + Int(from[0] != to[0]))
+}
+
+// Returns a distance for each meaning that both have.
+fn word_distances(ours: Lines, theirs: Lines) -> List<F64> {
+  Meaning.all.filter_map(meaning => {
+    var closest: F64? = none
+    for (our_meaning, our) in ours {
+      for (their_meaning, their) in theirs {
+        if our_meaning != meaning or their_meaning != meaning { continue }
+        share = F64(edits(our.name, their.name)) / F64(max(our.name.size, their.name.size))
+        closest = min(share, closest else 1.0)
+      }
+    }
+
+    closest
+  })
+}
+
+fn Model.cell(self, one: Language, other: Language, min_shared: Int) -> Cell {
+  pair = if Int(one) < Int(other) { (one, other) } else { (other, one) }
+  (first, second) = (@drafts[pair.0], @drafts[pair.1])
+  if first.has_mistake or second.has_mistake { return :outstanding("unusable") }
+  if not @compared.has(pair) { return :outstanding("new") }
+  if @compared[pair] != (first, second) { return :outstanding("stale") }
+
+  distances = word_distances(first.lines, second.lines)
+  if distances.size < min_shared { return :incomparable }
+  mean = distances.sum() / F64(distances.size)
+  :measured((mean * 1e6).round().to_int() else panic("it's at most 1"), distances.size)
+}
+
+fn shown(millionths: Int) -> Text { (F64(millionths) / 1e6).to_fixed(6) }
+
+fn row(cells: [Text]) -> Text { cells.join("\t") + "\n" }
+
+pub fn Model.table(self, min_shared: Int) -> Text {
+  var report = row(["language"] + @languages().map(language => Text(language.title)))
+  for one in @languages() {
+    report.add(
+      row(
+        [Text(one.title)] + @languages().map(other => {
+          if one == other { return shown(0) }
+          match @cell(one, other, min_shared) {
+            :measured(millionths, _) => shown(millionths)
+            :incomparable => "incomparable"
+            :outstanding(_) => "outstanding"
+          }
+        })
+      )
+    )
+  }
+
+  report
+}
+
+// A neighbor's rank is one more than the number of languages that are nearer.
+pub fn Model.neighbors(self, count: Int, min_shared: Int) -> Text {
+  var report = "language\trank\tneighbor\tdistance\tshared\toutstanding\n"
+  for one in @languages() {
+    others = @languages().filter(other => other != one)
+    cells = others.map(other => @cell(one, other, min_shared))
+    outstanding = "{cells.count(cell => cell is :outstanding(_))}"
+    if not cells.any(cell => cell is :measured(_, _)) {
+      report.add(row([one.title, "", "", "", "", outstanding]))
+    }
+
+    for rank in 1..=count {
+      for at, other in others {
+        :measured(distance, shared) = cells[at] else continue
+        if cells.count(cell => cell is :measured(nearer, _) and nearer < distance) + 1 == rank {
+          report.add(row([
+            one.title,
+            "{rank}",
+            other.title,
+            shown(distance),
+            "{shared}",
+            outstanding,
+          ]))
+        }
+      }
+    }
+  }
+
+  report
+}
+
+pub fn Model.outstanding(self) -> Text {
+  var report = "first\tsecond\treason\tclaimed\n"
+  for (first, second) in @pairs() {
+    if @cell(first, second, 1) is :outstanding(reason) {
+      report.add(row([first.title, second.title, reason, "no"]))
+    }
+  }
+
+  report
+}
+
+pub fn Model.status(self, min_shared: Int) -> Text {
+  cells = @pairs().map(((first, second)) => @cell(first, second, min_shared))
+  """
+    languages          {@drafts.size}
+    pairs              {cells.size}
+      with a distance  {cells.count(cell => cell is :measured(_, _))}
+      incomparable     {cells.count(cell => cell is :incomparable)}
+      outstanding      {cells.count(cell => cell is :outstanding(_))}
+    blocks claimed     0
+
+    """
+}
+
+pub fn Model.warnings(self) -> Text {
+  unusable = @languages().filter(language => @drafts[language].has_mistake)
+  unusable.map(it => "everypair: {it.title}.tsv:1: expected a meaning, a tab and a word\n").join("")
+}
