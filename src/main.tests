@@ -576,3 +576,8 @@ test "so they do when a change is undone, whether or not a worker ran in between
   meanwhile: List<Step> = each([], [:work], [:toggle_comment(:swedish), :work])
   expect_same_as_model(first_lists, [change] + meanwhile + [:undo, :undo, :undo, :work], 1, 2)
 }
+
+test "so they do when a list with a mistake has no other to be compared with" with scenarios {
+  alone: List<Step> = [:remove(:danish), :remove(:german), :remove(:swedish)]
+  expect_same_as_model([[], [], [], []], alone + [:toggle_mistake(:dutch), :work], 1, 1)
+}

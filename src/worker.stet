@@ -57,6 +57,10 @@ fn Worker.plan(edit self) -> List<Job> {
   @shelf.survey()
   revisions = @shelf.revisions()
   usable = revisions.keys()
+
+  // A list's mistakes are found when it's loaded, and no block would load one that's alone.
+  if usable.size == 1 { _ = @load(usable) }
+
   var jobs = List<Job>()
   for block in Block.all() {
     pairs = block.pairs(usable)
@@ -111,11 +115,8 @@ fn Worker.try_block(edit self, block: Block) -> Bool {
   revisions = @shelf.revisions()
   outstanding = results.outstanding(block.pairs(revisions.keys()), revisions)
 
-  loads_before = @shelf.load_count
   needed = languages_in(outstanding)
-  for language in needed { @shelf.load(language) }
-  loads = @shelf.load_count - loads_before
-  @tally.loads += loads
+  loads = @load(needed)
 
   var computed = 0
   for pair in outstanding {
@@ -138,6 +139,15 @@ fn Worker.try_block(edit self, block: Block) -> Bool {
   }
 
   true
+}
+
+// Returns how many of these lists weren't loaded already.
+fn Worker.load(edit self, languages: [Text]) -> Int {
+  loads_before = @shelf.load_count
+  for language in languages { @shelf.load(language) }
+  loads = @shelf.load_count - loads_before
+  @tally.loads += loads
+  loads
 }
 
 // Returns false if all the blocks are still held when it's time for another round.
