@@ -7,6 +7,7 @@ import server/scenarios {
   start_command, wait, write_file,
 }
 import ./model { Draft, Language, Lines, Model }
+import ./pairs { Pair }
 
 // Danish and Swedish are in one group, so these six pairs are in four blocks.
 fn with_lists(scene: fn()) {
@@ -60,6 +61,90 @@ test "a verbose worker says what it loaded and reused" with scenarios {
       " 1 pair, 1 list loaded, 1 reused",
       " 1 pair, 0 lists loaded, 2 reused",
     ]
+  })
+}
+
+// Returns the pairs that `outstanding` lists, by the names of their blocks.
+fn outstanding_by_block(folder: Str) -> Map<Text, List<Pair>> {
+  var blocks = Map<Text, List<Pair>>()
+  for line in output("outstanding {folder}").lines()[1..] {
+    cells = line.split('\t').list()
+    pair = Pair.of(cells[0], cells[1]) else panic("a pair has two names")
+    blocks.get_or_insert(pair.block().name(), []).push(pair)
+  }
+
+  blocks
+}
+
+// Follows a verbose worker's lines, and checks each block against all those that it had left.
+fn expect_loaded_lists_first(
+  lines: [Str],
+  take due: Map<Text, List<Pair>>,
+  take loaded: Set<Text>,
+) {
+  for line in lines {
+    name = line.trim_prefix("Block ").cut(':').0
+    pairs = due.swap_remove(name) else panic("{line} wasn't due")
+    needed = languages_in(pairs)
+    reused = needed.intersection(loaded).size
+    loads = needed.size - reused
+    counts = "{pairs.size.with_noun("pair", "pairs")}, {loads.with_noun("list", "lists")} loaded"
+    expect line == "Block {name}: {counts}, {reused} reused"
+    if loads > 0 {
+      for _, others in due {
+        expect not loaded.has_all(languages_in(others))
+        expect languages_in(others).intersection(loaded).size <= reused
+      }
+    }
+
+    loaded.add_all(needed)
+  }
+
+  expect due.is_empty()
+}
+
+fn languages_in(pairs: [Pair]) -> Set<Text> {
+  Set.of(pairs.flat_map(pair => [copy pair.first, copy pair.second]))
+}
+
+// The twelve lists are in 47 blocks, so a worker that ignored what it has loaded wouldn't
+// pass by luck.
+test "a worker takes blocks whose lists it has loaded, before any that make it load more"
+    with scenarios {
+  run_as_written()
+  with_lists(() => {
+    names = List.filled_by(12, number => "L{number}")
+    for name in names { write_file("many/{name}.tsv", "dog\thund") }
+    edited = each(0, 1, 3)
+    if edited > 0 {
+      // Now a block needs only the lists of its stale pairs.
+      _ = output("work many")
+      for name in names[..edited] { write_file("many/{name}.tsv", "dog\thond") }
+    }
+
+    due = outstanding_by_block("many")
+    lines = output("work many -v").lines()
+    expect_loaded_lists_first(lines[..lines.size - 1], due, Set())
+  })
+}
+
+test "a watching worker still prefers the lists that it loaded before an edit" with scenarios {
+  run_as_written()
+  with_lists(() => {
+    names = List.filled_by(12, number => "L{number}")
+    for name in names[..8] { write_file("many/{name}.tsv", "dog\thund") }
+    worker = start_command("work many -v --watch")
+    wait(10s)
+    earlier = worker.stdout().lines().size
+
+    // Suspending it lets the report see the edits first.
+    worker.signal(:stop)
+    for name in names[6..] { write_file("many/{name}.tsv", "dog\thond") }
+    due = outstanding_by_block("many")
+    worker.signal(:cont)
+    wait(10s)
+    lines = worker.stdout().lines()
+    expect_loaded_lists_first(lines[earlier..lines.size - 1], due, Set.of(names[..6]))
   })
 }
 
