@@ -14,9 +14,16 @@ pub fn nearest(candidates: [Neighbor], count: Count) -> List<Neighbor> {
   claim every at in 1..result.size { result[at - 1].distance <= result[at].distance }
   claim every at in count..result.size { result[at].distance == result[count - 1].distance }
 
+  // Nobody is listed twice, in place of the next nearest.
+  claim every kept in result { result.count_of(kept) == candidates.count_of(kept) }
+  claim if candidates.all_distinct(candidate => candidate.position) {
+    result.all_distinct(kept => kept.position)
+  }
+
   // Nobody who's left out is as near as somebody who's listed.
   claim every candidate in candidates {
-    result.has(candidate) or every kept in result { kept.distance < candidate.distance }
+    result.has(candidate)
+      or (result.size >= count and every kept in result { kept.distance < candidate.distance })
   }
 
   var sorted = candidates.sorted_by(candidate => candidate.distance.units)

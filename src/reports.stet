@@ -33,22 +33,57 @@ fn cell_text(cell: Cell) -> Text {
   }
 }
 
+// Returns a language's nearest neighbors, and the number of its pairs that are outstanding.
+fn neighbors_of(snapshot: Snapshot, row: Int, count: neighbors.Count) -> (List<Neighbor>, Int) {
+  require 0 <= row < snapshot.languages.size
+
+  // A neighbor is another language, at the table's distance. So it's never incomparable or stale.
+  claim every kept in result.0 {
+    0 <= kept.position < snapshot.languages.size
+      and kept.position != row
+      and snapshot.cell(row, kept.position) == :measured(kept.distance, kept.shared)
+  }
+
+  claim result.0.all_distinct(kept => kept.position)
+
+  // A language that has a distance is left out only if `count` others are nearer.
+  claim every other in 0..snapshot.languages.size {
+    if other != row and snapshot.cell(row, other) is :measured(distance, _) {
+      (any kept in result.0 { kept.position == other })
+        or (result.0.size >= count and every kept in result.0 { kept.distance < distance })
+    }
+  }
+
+  var candidates = List<Neighbor>(), outstanding = 0
+  for position in 0..snapshot.languages.size {
+    invariant every it in candidates { 0 <= it.position < position and it.position != row }
+    invariant every it in candidates {
+      snapshot.cell(row, it.position) == :measured(it.distance, it.shared)
+    }
+
+    invariant every other in 0..position {
+      if other != row and snapshot.cell(row, other) is :measured(distance, shared) {
+        candidates.has(Neighbor { position: other, distance, shared })
+      }
+    }
+
+    if position == row { continue }
+    match snapshot.cell(row, position) {
+      :measured(distance, shared) => candidates.push(Neighbor { position, distance, shared })
+      :incomparable => {}
+      :outstanding(_) => outstanding += 1
+    }
+  }
+
+  (neighbors.nearest(candidates, count), outstanding)
+}
+
 // The last column counts a language's outstanding pairs, any of which may change its neighbors.
 pub fn nearest_neighbors(snapshot: Snapshot, count: neighbors.Count) -> Text {
   var report = ""
   add_row(edit report, ["language", "rank", "neighbor", "distance", "shared", "outstanding"])
   for row, language in snapshot.languages {
-    var candidates = List<Neighbor>(), outstanding = 0
-    for position in 0..snapshot.languages.size {
-      if position == row { continue }
-      match snapshot.cell(row, position) {
-        :measured(distance, shared) => candidates.push(Neighbor { position, distance, shared })
-        :incomparable => {}
-        :outstanding(_) => outstanding += 1
-      }
-    }
-
-    nearest = neighbors.nearest(candidates, count)
+    (nearest, outstanding) = neighbors_of(snapshot, row, count)
     if nearest.is_empty() {
       add_row(edit report, [language, "", "", "", "", "{outstanding}"])
     }

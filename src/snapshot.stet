@@ -17,6 +17,7 @@ pub type Snapshot {
   // Each pair has one cell, in the row of its later language.
   rows: List<List<Cell>>,
 }
+  claim @rows.size == @languages.size and every at, row in @rows { row.size == at }
 
 // Takes no lock and writes nothing, so it can run beside workers.
 pub fn Snapshot.read(folder: Path, min_shared: MinShared) -> Snapshot {
