@@ -79,6 +79,10 @@ pub fn Results.compute(edit self, edit ruler: Ruler, pair: Pair, first: Edition,
       == (now.get(pair.first) == first.revision and now.get(pair.second) == second.revision)
   }
 
+  claim every now: Revisions {
+    if @standing(pair, now) is :current(saved) { saved.is_of(first.list, second.list) }
+  }
+
   claim every other: Pair {
     other == pair or @by_pair.get(other) == (old @by_pair).get(other)
   }
@@ -95,6 +99,8 @@ pub fn Results.keep_only(edit self, languages: Set<Text>) {
   claim every pair: Pair {
     if languages.has(pair.first) and languages.has(pair.second) {
       @by_pair.get(pair) == (old @by_pair).get(pair)
+    } else {
+      not @by_pair.has(pair)
     }
   }
 

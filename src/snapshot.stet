@@ -56,6 +56,21 @@ fn cell_of(pair: Pair, results: Results, revisions: Revisions, min_shared: MinSh
     (result is :incomparable) == (score.shared < min_shared)
   }
 
+  // The distance and the count are the saved ones.
+  claim if result is :measured(distance, shared) {
+    results.standing(pair, revisions) is :current(score)
+      and shared == score.shared
+      and score.verdict(min_shared) == :distance(distance)
+  }
+
+  claim if result is :outstanding(reason) {
+    if revisions.has(pair.first) and revisions.has(pair.second) {
+      reason == if results.standing(pair, revisions) is :new { Reason.new } else { Reason.stale }
+    } else {
+      reason is :unusable
+    }
+  }
+
   if not revisions.has(pair.first) or not revisions.has(pair.second) {
     return :outstanding(:unusable)
   }

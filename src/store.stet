@@ -76,3 +76,5 @@ fn decode(saved: [u8]) -> Results? {
   if crc.crc32(0, saved[4..]) != checksum { return none }
   bytes.try_decode<Results>(saved[4..])
 }
+
+pub proof fn saved_results_read_back(results: Results) { claim decode(encode(results)) == results }
