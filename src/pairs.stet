@@ -36,15 +36,27 @@ fn group_of(language: Str) -> Group { Int(crc.crc32(0, language)) % group_count 
 pub type Block { low: Group, high: Group } where low <= high
 
 pub fn Block.all() -> List<Block> {
+  claim every block: Block { result.has(block) }
+
   var blocks = List<Block>()
   for low in 0..group_count {
-    for high in low..group_count { blocks.push(Block { low, high }) }
+    invariant every block: Block { block.low >= low or blocks.has(block) }
+
+    for high in low..group_count {
+      invariant every block: Block {
+        block.low > low or (block.low == low and block.high >= high) or blocks.has(block)
+      }
+
+      blocks.push(Block { low, high })
+    }
   }
 
   blocks
 }
 
 pub fn Pair.block(self) -> Block {
+  claim result.involves(@first) and result.involves(@second)
+
   (one, other) = (group_of(@first), group_of(@second))
   Block { low: min(one, other), high: max(one, other) }
 }
@@ -53,6 +65,11 @@ pub fn Block.name(self) -> Text { "{@low.hex(1)}{@high.hex(1)}" }
 
 pub fn Block.number(self) -> Size { @low * group_count + @high }
 
+// The number is the byte that a worker locks.
+pub proof fn blocks_have_their_own_numbers(one: Block, other: Block) {
+  claim (one.number() == other.number()) == (one == other)
+}
+
 pub fn Block.involves(self, language: Str) -> Bool {
   group = group_of(language)
   group == @low or group == @high
@@ -60,10 +77,50 @@ pub fn Block.involves(self, language: Str) -> Bool {
 
 // Returns this block's pairs among these languages.
 pub fn Block.pairs(self, languages: [Text]) -> List<Pair> {
+  claim every pair: Pair {
+    result.has(pair)
+      == (pair.block() == self and languages.has(pair.first) and languages.has(pair.second))
+  }
+
+  claim if languages.all_distinct(name => name) { result.all_distinct(pair => pair) }
+
+  lows = languages.filter(language => group_of(language) == @low)
   highs = languages.filter(language => group_of(language) == @high)
+  spec is_distinct = languages.all_distinct(name => name)
+  prove if is_distinct {
+    lows.all_distinct(name => name) and highs.all_distinct(name => name)
+  }
+
   var pairs = List<Pair>()
-  for one in languages.filter(language => group_of(language) == @low) {
-    for other in highs {
+  for done, one in lows {
+    invariant every pair: Pair {
+      pairs.has(pair)
+        == (pair.block() == self
+          and lows[..done].has(pair.low_side())
+          and highs.has(pair.high_side()))
+    }
+
+    invariant if is_distinct { pairs.all_distinct(pair => pair) }
+
+    prove group_of(one) == @low
+    prove if is_distinct { not lows[..done].has(one) }
+    for at, other in highs {
+      invariant every pair: Pair {
+        pairs.has(pair)
+          == (pair.block() == self
+            and ((lows[..done].has(pair.low_side()) and highs.has(pair.high_side()))
+              or (pair.low_side() == one and highs[..at].has(pair.high_side()))))
+      }
+
+      invariant if is_distinct { pairs.all_distinct(pair => pair) }
+
+      prove group_of(other) == @high
+      prove if is_distinct { not highs[..at].has(other) }
+      prove every pair: Pair {
+        (pair.block() == self and pair.low_side() == one and pair.high_side() == other)
+          == (Pair.of(one, other) == pair and not (@low == @high and other < one))
+      }
+
       // Within one group, the loops meet each pair twice.
       if @low == @high and other < one { continue }
       if Pair.of(one, other) is some(pair) { pairs.push(pair) }
@@ -71,4 +128,13 @@ pub fn Block.pairs(self, languages: [Text]) -> List<Pair> {
   }
 
   pairs
+}
+
+// A pair's two languages, in the order of their groups.
+spec fn Pair.low_side(self) -> Text {
+  if group_of(@first) <= group_of(@second) { @first } else { @second }
+}
+
+spec fn Pair.high_side(self) -> Text {
+  if group_of(@first) <= group_of(@second) { @second } else { @first }
 }
