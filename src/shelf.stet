@@ -118,6 +118,15 @@ pub fn Shelf.languages(self) -> List<Text> { @entries.keys().sorted() }
 
 // Leaves out the lists that are known to be unusable.
 pub fn Shelf.revisions(self) -> Revisions {
+  claim every language: Text {
+    result.get(language)
+      == if @entries.get(language)?.state is some(:mistaken(_, _)) {
+        none
+      } else {
+        @entries.get(language)?.state.revision()
+      }
+  }
+
   var revisions = Revisions()
   for language, entry in @entries {
     match entry.state {
@@ -136,6 +145,8 @@ pub fn Shelf.edition(self, language: Str) -> read Edition? {
 }
 
 pub fn Shelf.loaded(self) -> Set<Text> {
+  claim every language: Text { result.has(language) == (@edition(language) is not none) }
+
   Set.of(@entries.keys().filter(language => @edition(language) is not none))
 }
 

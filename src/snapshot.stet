@@ -21,6 +21,8 @@ pub type Snapshot {
 
 // Takes no lock and writes nothing, so it can run beside workers.
 pub fn Snapshot.read(folder: Path, min_shared: MinShared) -> Snapshot {
+  claim never uses files except [files.read]
+
   var shelf = Shelf.new(folder)
   shelf.survey()
   languages = shelf.languages()

@@ -44,6 +44,7 @@ pub fn Store.read(self, block: Block) -> Results {
 // Returns none if another worker holds the block.
 pub fn Store.try_lock(self, block: Block) -> LockedBlock? {
   claim if succeeds and result is not none { Disk.lock(mode: :exclusive) returned :done }
+  claim before Disk.lock(_, at, size, _) { at == block.number() and size == 1 }
 
   lock_file = io.open_to_write(@lock_file(), durable: false)
   match Disk.lock(lock_file.handle, block.number(), 1, :exclusive) {

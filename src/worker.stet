@@ -5,9 +5,10 @@ import random
 import tasks
 import ./edit_distance { Ruler }
 import ./pairs { Block, Pair }
+import ./results { Results }
 import ./schedule { Job }
 import ./shelf { Shelf }
-import ./store { Store }
+import ./store { LockedBlock, Store }
 
 // While other workers hold all that's left, this is how often to ask whether one has let go.
 const lock_poll = 50ms
@@ -80,6 +81,10 @@ fn Worker.plan(edit self) -> List<Job> {
 }
 
 fn languages_in(pairs: [Pair]) -> List<Text> {
+  claim every language: Text {
+    result.has(language) == any pair in pairs { pair.has(language) }
+  }
+
   var languages = Set<Text>()
   for pair in pairs {
     _ = languages.add(pair.first)
@@ -102,6 +107,32 @@ fn Worker.work_through(edit self, take jobs: List<Job>) -> List<Block> {
 
 // Returns false if another worker holds the block.
 fn Worker.try_block(edit self, block: Block) -> Bool {
+  // It reads the block's results only once it holds the lock.
+  claim before Store.read(_, wanted) {
+    wanted == block
+      and any Store.try_lock(_, asked) returned lock { asked == block and lock is not none }
+  }
+
+  // It computes only this block's pairs that weren't current, each from its own two lists.
+  claim before Results.compute(_, _, pair, _, _) {
+    pair.block() == block
+      and any Store.read(_, _) returned saved {
+        last Shelf.revisions(_) returned revisions and not saved.is_current(pair, revisions)
+      }
+  }
+
+  claim before Results.compute(_, _, pair, first, second) {
+    (any Shelf.edition(_, name) returned found { name == pair.first and identical(found, first) })
+      and any Shelf.edition(_, name) returned found {
+        name == pair.second and identical(found, second)
+      }
+  }
+
+  // It saves them before it takes another block, so a kill loses only this one.
+  claim if succeeds {
+    after Results.compute returned _ { LockedBlock.save returned _ }
+  }
+
   locked = @store.try_lock(block) else return false
 
   // The plan is old by now. Looking again under the lock means that this worker neither repeats
