@@ -114,7 +114,13 @@ fn State.revision(self) -> Revision? {
 }
 
 // Returns every language in order, including those whose lists are unusable.
-pub fn Shelf.languages(self) -> List<Text> { @entries.keys().sorted() }
+pub fn Shelf.languages(self) -> List<Text> {
+  claim every later in 0..result.size {
+    every at in 0..later { result[at] < result[later] }
+  }
+
+  @entries.keys().sorted()
+}
 
 // Leaves out the lists that are known to be unusable.
 pub fn Shelf.revisions(self) -> Revisions {

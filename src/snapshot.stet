@@ -23,6 +23,20 @@ pub type Snapshot {
 pub fn Snapshot.read(folder: Path, min_shared: MinShared) -> Snapshot {
   claim never uses files except [files.read]
 
+  // Each pair's cell comes from its own block's results, and the lists as they were read.
+  claim if succeeds {
+    every pair: Pair {
+      if result.languages.find(pair.first) is some(one)
+          and result.languages.find(pair.second) is some(other) {
+        any Store.read(_, block) returned saved {
+          block == pair.block()
+            and last Shelf.revisions(_) returned now
+            and result.cell(one, other) == cell_of(pair, saved, now, min_shared)
+        }
+      }
+    }
+  }
+
   var shelf = Shelf.new(folder)
   shelf.survey()
   languages = shelf.languages()
@@ -30,15 +44,56 @@ pub fn Snapshot.read(folder: Path, min_shared: MinShared) -> Snapshot {
 
   revisions = shelf.revisions()
   var positions = Map<Text, Int>()
-  for at, language in languages { positions[language] = at }
+  for at, language in languages {
+    invariant every done in 0..at { positions.get(languages[done]) == done }
+
+    positions[language] = at
+  }
+
+  prove every name in languages {
+    positions.get(name) is some(at) and 0 <= at < languages.size and languages[at] == name
+  }
+
+  prove every pair: Pair {
+    if languages.has(pair.first) and languages.has(pair.second) {
+      positions[pair.first] < positions[pair.second]
+    }
+  }
 
   store = Store.new(folder)
   var rows = List.filled_by(languages.size, size => List.filled(size, Cell.outstanding(:new)))
-  for block in Block.all() {
+  blocks = Block.all()
+  for done, block in blocks {
+    invariant rows.size == languages.size and every at, row in rows { row.size == at }
+    invariant every pair: Pair {
+      if languages.has(pair.first)
+          and languages.has(pair.second)
+          and blocks[..done].has(pair.block()) {
+        any Store.read(_, from) returned saved {
+          from == pair.block()
+            and rows[positions[pair.second]][positions[pair.first]]
+              == cell_of(pair, saved, revisions, min_shared)
+        }
+      }
+    }
+
     pairs = block.pairs(languages)
     if pairs.is_empty() { continue }
     results = store.read(block)
-    for pair in pairs {
+    spec earlier = rows
+    for filled, pair in pairs {
+      invariant rows.size == languages.size and every at, row in rows { row.size == at }
+      invariant every other: Pair {
+        if languages.has(other.first) and languages.has(other.second) {
+          rows[positions[other.second]][positions[other.first]]
+            == if pairs[..filled].has(other) {
+              cell_of(other, results, revisions, min_shared)
+            } else {
+              earlier[positions[other.second]][positions[other.first]]
+            }
+        }
+      }
+
       rows[positions[pair.second]][positions[pair.first]] =
         cell_of(pair, results, revisions, min_shared)
     }
@@ -89,7 +144,8 @@ fn cell_of(pair: Pair, results: Results, revisions: Revisions, min_shared: MinSh
 
 // Takes two positions in `languages`, in either order.
 pub fn Snapshot.cell(self, one: Int, other: Int) -> Cell {
-  require one != other
+  require one != other, 0 <= one < @languages.size, 0 <= other < @languages.size
+  claim never panics
 
   @rows[max(one, other)][min(one, other)]
 }
