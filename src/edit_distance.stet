@@ -51,7 +51,6 @@ fn Ruler.measure_by_bits(edit self, from: [Letter], to: [Letter]) -> Int {
     invariant is_column(rises, falls, from, to, column)
 
     matches = @places.get(letter) else 0  // The table only reaches letters that `from` has had.
-    prove marks(matches, from, from.size, letter)
     level = (((matches & rises) +% rises) ^ rises) | matches | falls
     rises_across = ((falls | ~(level | rises)) <<% 1) | 1
     falls_across = (rises & level) <<% 1
@@ -62,7 +61,6 @@ fn Ruler.measure_by_bits(edit self, from: [Letter], to: [Letter]) -> Int {
   }
 
   for at, letter in from {
-    invariant every done in 0..from.size { from[done] < @places.size }
     invariant every other, bits in @places {
       bits == 0 or any left in at..from.size { from[left] == other }
     }
@@ -84,15 +82,15 @@ fn Ruler.measure_by_rows(edit self, from: [Letter], to: [Letter]) -> Int {
 
   // row[n] is the distance from the letters of `from` so far to the first n letters of `to`.
   for done, letter in from {
-    invariant @row.size == to.size + 1
     invariant every n in 0..=to.size { @row[n] == edits(from, to, done, n) }
 
     var diagonal = @row[0]
     @row[0] += 1
     for at, other in to {
-      invariant @row.size == to.size + 1
       invariant diagonal == edits(from, to, done, at)
       invariant every n in 0..=at { @row[n] == edits(from, to, done + 1, n) }
+
+      // The rest of the row is still the previous letter's.
       invariant every n in at + 1..=to.size { @row[n] == edits(from, to, done, n) }
 
       above = @row[at + 1]

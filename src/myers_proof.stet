@@ -13,6 +13,7 @@ spec fn marks(bits: u64, from: [Letter], size: Int, letter: Int) -> Bool {
   }
 }
 
+// The bits say where column j goes up or down by 1, from each row to the next.
 spec fn is_column(rises: u64, falls: u64, from: [Letter], to: [Letter], j: Int) -> Bool {
   rises & falls == 0 and every i in 0..from.size {
     edits(from, to, i + 1, j) - edits(from, to, i, j) == bit(rises, i) - bit(falls, i)
@@ -22,6 +23,8 @@ spec fn is_column(rises: u64, falls: u64, from: [Letter], to: [Letter], j: Int) 
 // The words that one pass of the loop starts from and works out.
 data Step { rises: u64, falls: u64, matches: u64, level: u64, rises_across: u64, falls_across: u64 }
 
+// `rises` and `falls` are what the pass ends with. The addition in `level` has one job, which is to
+// carry `falls_across` down the column, so here it's stated that way.
 spec fn is_step(step: Step, rises: u64, falls: u64) -> Bool {
   step.rises & step.falls == 0
     and step.level == step.matches | step.falls | step.falls_across
@@ -31,6 +34,7 @@ spec fn is_step(step: Step, rises: u64, falls: u64) -> Bool {
     and falls == step.rises_across & step.level
 }
 
+// At each bit, the pass follows the definition. These are differences from cell (i, j).
 proof fn one_cell(step: Step, rises: u64, falls: u64, i: Int) {
   require is_step(step, rises, falls), 0 <= i < 64
 
@@ -42,6 +46,7 @@ proof fn one_cell(step: Step, rises: u64, falls: u64, i: Int) {
     or bit(step.rises_across, i + 1) - bit(step.falls_across, i + 1) == diagonal - down by bits
 }
 
+// So it's right at row i, by induction from the top.
 proof fn across_row(
   step: Step,
   rises: u64,
@@ -63,8 +68,6 @@ proof fn across_row(
   if i > 0 {
     across_row(step, rises, falls, from, to, j, i - 1)
     one_cell(step, rises, falls, i - 1)
-  } else {
-    prove has_bit(step.rises_across, 0) and not has_bit(step.falls_across, 0)
   }
 
   one_cell(step, rises, falls, i)
@@ -77,7 +80,6 @@ proof fn next_column(step: Step, rises: u64, falls: u64, from: [Letter], to: [Le
 
   claim is_column(rises, falls, from, to, j + 1)
 
-  prove rises & falls == 0 by bits
   prove every i in 0..from.size {
     edits(from, to, i + 1, j + 1) - edits(from, to, i, j + 1) == bit(rises, i) - bit(falls, i)
   } by {
@@ -85,6 +87,7 @@ proof fn next_column(step: Step, rises: u64, falls: u64, from: [Letter], to: [Le
   }
 }
 
+// Counts the lowest `size` bits that are set.
 spec fn ones(word: u64, size: Int) -> Int {
   if size < 1 or size > 64 { 0 } else { (word & (~u64(0) >> (64 - size))).count_ones() }
 }

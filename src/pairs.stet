@@ -40,8 +40,6 @@ pub fn Block.all() -> List<Block> {
 
   var blocks = List<Block>()
   for low in 0..group_count {
-    invariant every block: Block { block.low >= low or blocks.has(block) }
-
     for high in low..group_count {
       invariant every block: Block {
         block.low > low or (block.low == low and block.high >= high) or blocks.has(block)

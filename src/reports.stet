@@ -57,9 +57,6 @@ fn neighbors_of(snapshot: Snapshot, row: Int, count: neighbors.Count) -> (List<N
   var candidates = List<Neighbor>(), outstanding = 0
   for position in 0..snapshot.languages.size {
     invariant every it in candidates { 0 <= it.position < position and it.position != row }
-    invariant every it in candidates {
-      snapshot.cell(row, it.position) == :measured(it.distance, it.shared)
-    }
 
     invariant every other in 0..position {
       if other != row and snapshot.cell(row, other) is :measured(distance, shared) {

@@ -98,6 +98,7 @@ fn closest(edit ruler: Ruler, ours: Synonyms, theirs: Synonyms) -> Int {
 
   var least = parts_per_word
   for done, our in ours {
+    // It's never below the true least, and never above any that it has tried.
     invariant closest_parts(ours, theirs) <= least <= parts_per_word
     invariant every earlier in ours[..done] {
       every their in theirs { least <= word_parts(earlier, their) }
