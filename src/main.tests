@@ -8,6 +8,7 @@ import server/scenarios {
 }
 import ./model { Draft, Language, Lines, Model }
 import ./pairs { Pair }
+import ./store { Store }
 
 // Danish and Swedish are in one group, so these six pairs are in four blocks.
 fn with_lists(scene: fn()) {
@@ -107,15 +108,15 @@ fn languages_in(pairs: [Pair]) -> Set<Text> {
   Set.of(pairs.flat_map(pair => [copy pair.first, copy pair.second]))
 }
 
-// The twelve lists are in 47 blocks, so a worker that ignored what it has loaded wouldn't
-// pass by luck.
+// Most groups have several of these lists, so a worker that ignored what it has loaded, or what a
+// block needs, wouldn't pass by luck.
 test "a worker takes blocks whose lists it has loaded, before any that make it load more"
     with scenarios {
   run_as_written()
   with_lists(() => {
-    names = List.filled_by(12, number => "L{number}")
+    names = List.filled_by(40, number => "L{number}")
     for name in names { write_file("many/{name}.tsv", "dog\thund") }
-    edited = each(0, 1, 3)
+    edited = each(0, 1, 3, 6)
     if edited > 0 {
       // Now a block needs only the lists of its stale pairs.
       _ = output("work many")
@@ -221,6 +222,8 @@ test "a pair needs 20 shared meanings by default, and never fewer than 1" with s
     }
 
     _ = output("work other")
+    expect output("neighbors other").contains("0.000000") == (count == 20)
+    expect output("status other").contains("incomparable     1") == (count == 19)
     expect output("table other").contains("incomparable") == (count == 19)
     expect run_command("table other --min-shared 0").exit_code == 2
   })
@@ -270,6 +273,21 @@ test "neighbors share a rank if they tie, and are never stale or incomparable" w
   })
 }
 
+test "three neighbors are listed by default, and the rank after a tie skips a number"
+    with scenarios {
+  with_lists(() => {
+    write_file("lists/Scanian.tsv", "dog\thund\nsun\tsol\nwater\tvatten")
+    _ = output("work lists")
+    expect output("neighbors lists --min-shared 3").starts_with(tabbed([
+      "language rank neighbor distance shared outstanding",
+      "Danish 1 Scanian 0.222222 3 0",
+      "Danish 1 Swedish 0.222222 3 0",
+      "Danish 3 German 0.477778 3 0",
+      "Dutch 1 German 0.394444 3 0",
+    ]))
+  })
+}
+
 test "outstanding pairs are listed with their reasons" with scenarios {
   with_lists(() => {
     _ = output("work lists")
@@ -310,6 +328,36 @@ test "the status counts each pair once" with scenarios {
       "  incomparable      3",
       "  outstanding       4",
       "blocks claimed      0",
+    ]
+  })
+}
+
+test "blocks that others hold are reported, and waited for" with scenarios {
+  with_lists(() => {
+    worker = main_host().run_function(() => {
+      store = Store.new("lists")
+      store.create()
+      _held = ["Dutch", "Swedish"].map(other => {
+        store.try_lock(Pair.of("Danish", other)?.block() else panic("two names"))
+      })
+
+      waiting = start_command("work lists")
+      wait(1m)
+      expect output("status lists").ends_with("blocks claimed     2\n")
+      expect output("outstanding lists") == tabbed([
+        "first second reason claimed",
+        "Danish Dutch new yes",
+        "Danish Swedish new yes",
+        "Dutch Swedish new yes",
+      ])
+
+      waiting
+    })
+
+    expect worker.wait_for_exit(1s) == 0
+    expect worker.stdout().lines() == [
+      "Waiting for 2 blocks that other workers hold.",
+      "Compared 6 pairs in 4 blocks, and loaded 4 lists.",
     ]
   })
 }
