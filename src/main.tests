@@ -413,22 +413,32 @@ fn interrupted<A, B>(run: concurrent fn() -> A, interrupt: concurrent fn(Int) ->
   (result, try take interruption)
 }
 
+fn outstanding_count() -> Int { output("outstanding lists").lines().size - 1 }
+
+fn dutch_pairs_outstanding(claimed: Str) -> Int {
+  output("outstanding lists")
+    .lines()
+    .count(line => line.contains("Dutch") and line.ends_with("\t{claimed}"))
+}
+
 test "an edit at any moment of a worker's run never leaves an old distance" with scenarios {
   run_as_written()  // The shorter tests above try the same code on damaged inputs.
   with_lists(() => {
-    (summary, _) = interrupted(
+    (summary, not_begun) = interrupted(
       () => output("work lists"),
-      _ => write_file("lists/Dutch.tsv", corrected),
+      _ => {
+        not_begun = dutch_pairs_outstanding(claimed: "no")
+        write_file("lists/Dutch.tsv", corrected)
+        not_begun
+      },
     ) else return
     expect_only_dutch_outstanding()
 
-    // Dutch's three pairs are the only ones that may be computed twice.
-    expect pairs_compared(summary) + pairs_compared(output("work lists")) <= 9
+    // Only those of Dutch's three pairs that the worker had begun may be computed twice.
+    expect pairs_compared(summary) + pairs_compared(output("work lists")) <= 9 - not_begun
     expect table_now() == corrected_table()
   })
 }
-
-fn outstanding_count() -> Int { output("outstanding lists").lines().size - 1 }
 
 test "a worker waits for a block that's held, and takes over when its holder is killed"
     with scenarios {
@@ -478,9 +488,7 @@ test "a worker that has an old revision doesn't replace another's results from t
       () => output("work lists"),
       _ => {
         saved = 6 - outstanding_count()
-        in_hand = output("outstanding lists")
-          .lines()
-          .count(line => { line.contains("Dutch") and line.ends_with("\tyes") })
+        in_hand = dutch_pairs_outstanding(claimed: "yes")
 
         // A second worker does all that it can with the new revision, and is killed.
         correct_dutch(keeps_time)
@@ -552,6 +560,41 @@ test "a worker that's asked to stop keeps what it has computed, and says how muc
   })
 }
 
+test "whenever it's asked to stop, it saves the block in hand and takes at most one more"
+    with scenarios {
+  run_as_written()
+  with_lists(() => {
+    worker = start_command("work lists")
+    (exit_code, unclaimed) = interrupted(
+      () => worker.wait_for_exit(1m),
+      _ => {
+        worker.signal(:term)
+        output("outstanding lists").lines().count(line => line.ends_with("\tno"))
+      },
+    ) else return
+
+    expect exit_code == 143 and worker.stderr() == ""
+    expect pairs_compared(worker.stdout()) == 6 - outstanding_count()
+    expect unclaimed - 2 <= outstanding_count() <= unclaimed  // A block here has 1 or 2 pairs.
+  })
+}
+
+test "a worker that's stuck ends 30 s after it's asked to, or at a second Ctrl-C" with scenarios {
+  with_lists(() => {
+    set_disk_fault(:slow(1m))
+    worker = start_command("work lists")
+    expect becomes_true(2h, () => read_file("lists/.everypair/locks") is not none)
+    worker.signal(:int)
+    expect worker.wait_for_exit(29s) is none
+    if each(false, true) {
+      worker.signal(:int)
+      expect worker.wait_for_exit(100ms) == 130
+    } else {
+      expect worker.wait_for_exit(2s) == 130
+    }
+  })
+}
+
 test "a watching worker redoes an edited list's pairs, and loads only that list" with scenarios {
   with_lists(() => {
     worker = start_command("work lists --watch")
@@ -572,6 +615,32 @@ test "a watching worker redoes an edited list's pairs, and loads only that list"
       "Compared 3 pairs in 2 blocks, and loaded 1 list.",
       "Compared 3 pairs in 2 blocks, and loaded 1 list.",
     ]
+  })
+}
+
+test "a watching worker notices an edit that keeps the size and the time" with scenarios {
+  with_lists(() => {
+    _ = start_command("work lists --watch")
+    wait(5s)
+    correct_dutch(keeps_time: true)
+    wait(2s)
+    expect table_now() == corrected_table()
+  })
+}
+
+test "a watching worker finds an edit that it isn't told of, within a minute" with scenarios {
+  with_lists(() => {
+    // Subfolders aren't watched.
+    write_file("lists/drafts/Dutch.txt", "dog\thond")
+    remove_file("lists/Dutch.tsv")
+    main_host().run_function(() => file_details.make_symlink("drafts/Dutch.txt", "lists/Dutch.tsv"))
+    _ = start_command("work lists --watch")
+    wait(5s)
+    write_file("lists/drafts/Dutch.txt", corrected)
+    wait(5s)
+    expect outstanding_count() == 3
+    wait(55s)
+    expect table_now() == corrected_table()
   })
 }
 
