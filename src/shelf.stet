@@ -115,6 +115,7 @@ fn State.revision(self) -> Revision? {
 
 // Returns every language in order, including those whose lists are unusable.
 pub fn Shelf.languages(self) -> List<Text> {
+  claim every language: Text { result.has(language) == @entries.has(language) }
   claim every later in 0..result.size {
     every at in 0..later { result[at] < result[later] }
   }
@@ -146,6 +147,12 @@ pub fn Shelf.revisions(self) -> Revisions {
 }
 
 pub fn Shelf.edition(self, language: Str) -> read Edition? {
+  claim if @entries.get(language)?.state is some(:loaded(kept)) {
+    result is some(found) and identical(found, kept)
+  } else {
+    result is none
+  }
+
   entry = try @entries.get(language)
   if entry.state is :loaded(edition) { edition } else { none }
 }

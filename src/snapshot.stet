@@ -150,6 +150,12 @@ pub fn Snapshot.cell(self, one: Int, other: Int) -> Cell {
   @rows[max(one, other)][min(one, other)]
 }
 
+pub proof fn a_cell_is_the_same_either_way_round(snapshot: Snapshot, one: Size, other: Size) {
+  require one < other < snapshot.languages.size
+
+  claim snapshot.cell(one, other) == snapshot.cell(other, one)
+}
+
 pub fn Snapshot.is_claimed(self, one: Int, other: Int) -> Bool {
   Pair.of(@languages[one], @languages[other]) is some(pair) and @locked_blocks.has(pair.block())
 }
