@@ -57,25 +57,45 @@ meanings in 1 to 2 s, and 2,000 lists in about 30 s and 85 MB.
 ## What's proved, and what isn't
 
 Proved:
-- A pair is the same whichever way round it's named, so a block has at most one result for it.
-- When a list's revision changes, its pairs that were current become stale, and no other pair
-  changes. A new result is current only for the revisions that were compared, whatever was edited
-  meanwhile. Reading the folder to learn the revisions is only tested, and different contents are
-  assumed to have different 128-bit hashes.
-- A comparison counts exactly the meanings that both loaded lists have. A pair is given a distance
-  only if its result is current and that count reaches the minimum. Parsing the lists and laying out
-  the reports are only tested.
-- Of the blocks that it has yet to try in a round, a worker picks one that needs no loading if there
-  is one, and otherwise one that reuses the most lists. Working out what each block needs is only
-  tested.
-- Of a language's candidates, the neighbors that are listed are the nearest, in order, and a tie
-  isn't split. Leaving out incomparable and outstanding pairs is only tested.
+- **One result for a pair.** A pair is the same whichever way round it's named. It's in exactly one
+  block, which has at most one result for it.
+- **Edits.** When a list's revision changes, its pairs that were current become stale, and no other
+  pair changes. A new result is current only for the revisions that were compared, whatever was
+  edited meanwhile. Reading the folder to learn the revisions is only tested, and different contents
+  are assumed to have different 128-bit hashes.
+- **Distances.** The number of edits between two words is the Levenshtein distance. A pair's result
+  counts exactly the meanings that both loaded lists have. Its distance is the mean over those of
+  the closest synonyms' share of letters to change, to the nearest millionth, and is from 0 to 1. If
+  a word has over 22 letters, its share is first rounded down, by under 5 billionths. Parsing a file
+  into meanings and letters is only tested.
+- **From a result to a report.** A block's results decode to what was encoded. A report takes each
+  pair's result from its own block, and has the same answer for it both ways round. It has the saved
+  distance just when that result is current and the shared meanings reach the minimum. Otherwise the
+  pair is incomparable, or outstanding for the right reason. Reading and writing the files, and
+  turning those answers into text, are only tested.
+- **Neighbors.** A neighbor is another language, at the distance that the table has, so it's never
+  incomparable or outstanding. They're in order, none is listed twice, and a tie isn't split. A
+  language that has a distance is left out only if as many as were asked for are nearer. The ranks
+  and the count of outstanding pairs are only tested.
+- **A worker's block.** Each block has its own lock, and a worker gets it before it reads the
+  results that it will add to. It computes only that block's pairs that weren't current by the
+  revisions that it knew, each from the lists that it has loaded under those two names, and then
+  saves the block before it goes on. That it computes all of them, and that the lock keeps others
+  out, are only tested.
+- **The next block.** Of the blocks that it has yet to try in a round, a worker picks one that needs
+  no loading if there is one, and otherwise one that reuses the most lists. Working out which blocks
+  are due and what each needs is only tested, by checking every block of a run on 40 lists.
 
 Only tested:
-- The distances themselves, against the definition and a model of the whole program.
-- That each pair is in exactly one block, and that workers who run at once compute no pair twice.
-- Edits at every file operation of a run, kills, power cuts and failing disks, in simulation.
-  test/crowd.sh also suspends and kills real workers on 500 lists.
+- All four reports and the number of pairs compared, against a model of the whole program, through
+  edits, undone edits, renames, removals and lists with mistakes.
+- That workers who run at once compute no pair twice, and that one with an old revision doesn't
+  replace another's results from the new one, even if the edit kept the file's size and time.
+- An edit, a kill or a request to stop at every file operation of a run, workers that race an edit
+  and a kill, power cuts and failing disks, all in simulation. test/crowd.sh also suspends and kills
+  real workers on 500 lists.
+
+Checked by the compiler: reading the folder for a report writes no file.
 
 Checked at run time: the program can't write outside `FOLDER/.everypair`, so it can't change a list,
-and saved results have a checksum.
+even through a symbolic link that's planted there. Saved results have a checksum.
