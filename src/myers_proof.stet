@@ -70,6 +70,7 @@ proof fn across_row(
     one_cell(step, rises, falls, i - 1)
   }
 
+  // The step across row i, which came from the cell above, gives the step down from it.
   one_cell(step, rises, falls, i)
 }
 
