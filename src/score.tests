@@ -20,6 +20,10 @@ test "the distance is the mean share of the longer word that has to change" {
   expect shown("dog\thund\nsun\tsol", "sun\tsun\ndog\thound") == "0.433333"
 }
 
+test "each consonant of a conjunct is a letter" {
+  expect shown("woman\tस्त्री", "woman\tस्त्रा") == "0.333333"
+}
+
 test "only words with the same meaning are compared" {
   expect shown("dog\thund\nsun\tsol", "moon\tsol\ndog\thound\nsun\t?") == "0.200000"
 }
