@@ -39,6 +39,36 @@ test "a letter includes its marks, however they were typed" {
   expect read_back("bread\tpɛ\u{303}, tʰa", ".") == "bread=p.ɛ\u{303}/t.ʰ.a"
 }
 
+// Many of these run together when they're displayed: the Devanagari, Bengali, Khmer and Burmese k,
+// a Thai vowel, a Malayalam r and an old Korean consonant.
+const characters: List<Text> = ["t", "ʰ", "क", "ক", "ក", "က", "ำ", "ൎ", "ᅀ"]
+
+// A tilde, a tie, a vowel sign, a circle, four signs that stack consonants, and the two joiners.
+const marks: List<Text> = [
+  "",
+  "\u{303}",
+  "\u{361}",
+  "\u{940}",
+  "\u{20dd}",
+  "\u{94d}",
+  "\u{9cd}",
+  "\u{17d2}",
+  "\u{1039}",
+  "\u{200c}",
+  "\u{94d}\u{200d}",
+]
+
+test "in any script, a letter is one character and its marks, whatever comes next" {
+  letter = characters[each(0..characters.size)] + marks[each(0..marks.size)]
+  for next in characters {
+    expect read_back("x\t{letter}{next}{letter}", ".") == "x={letter}.{next}.{letter}"
+  }
+}
+
+test "marks that begin a word are a letter" {
+  expect read_back("x\t\u{303}\u{301}a", ".") == "x=\u{303}\u{301}.a"
+}
+
 test "a mistake is reported with its line" {
   expect read_back("dog\thund\n\nsun sol") fails Mistake { line_number: 3, kind: :no_tab }
   expect read_back(" \thund") fails Mistake { line_number: 1, kind: :no_meaning }
