@@ -61,10 +61,28 @@ fn split_line(line: [u8]) -> (Str, Str)? {
 // Returns none for a gap. If "?" counted as a word, two lists' gaps would be a perfect match.
 fn Vocabulary.parse_word(edit self, spelling: Str) -> Word? {
   if spelling is "" | "?" | "-" { return none }
-  var letters = List<Letter>()
   composed = unicode.nfc(spelling)
-  for letter in unicode.graphemes(composed) { letters.push(number_of(edit @letters, letter)) }
+  split_letters(composed).map(letter => number_of(edit @letters, letter))
+}
+
+// A letter is a character with its combining marks. A grapheme won't do, since that can be a whole
+// cluster of consonants, as in Devanagari.
+fn split_letters(word: Str) -> List<Str> {
+  var letters = List<Str>(), start = 0
+  for (at, character) in unicode.char_indices(word) {
+    if at == 0 or is_combining(character) { continue }
+    letters.push(word[start..at])
+    start = at
+  }
+
+  letters.push(word[start..])
   letters
+}
+
+// The zero-width joiner and non-joiner count, since they only change how a letter is drawn.
+fn is_combining(character: Char) -> Bool {
+  unicode.category(character) is :nonspacing_mark | :spacing_mark | :enclosing_mark
+    or character is '\u{200c}' | '\u{200d}'
 }
 
 fn number_of(edit numbers: Map<Text, Size>, name: Str) -> Size {
