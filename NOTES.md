@@ -33,6 +33,8 @@ SPEC.md leaves these open. Each has the answer that the program gives today.
 - Distances are rounded to six places. Neighbors that tie there share a rank, and are all listed,
   even beyond `-n`. A language that has no neighbors gets a row with empty cells.
 - The table's diagonal is always 0.
+- A version of the program that measures differently computes every pair again. It leaves the
+  earlier version's results in `.everypair`, unused.
 - A damaged block of results gets a warning, and its pairs are outstanding again.
 - A worker waits for blocks that others hold, even if the holder is suspended, and says so after 5 s.
 - A worker that's asked to stop has 30 s to finish its block, and a second Ctrl-C ends it at once.

@@ -1,10 +1,11 @@
 // These tests run the real main on a simulated machine.
+import codec
 import file_details
 import sim
 import tasks
 import server/scenarios {
-  CommandResult, becomes_true, main_host, set_disk_fault, read_file, remove_file, run_command,
-  start_command, wait, write_file,
+  CommandResult, becomes_true, main_host, read_file_bytes, set_disk_fault, read_file, remove_file,
+  run_command, start_command, wait, write_file,
 }
 import ./model { Draft, Language, Lines, Model }
 import ./pairs { Pair }
@@ -163,11 +164,32 @@ test "a list with a mistake holds up only its own pairs" with scenarios {
 test "a damaged block is computed again" with scenarios {
   with_lists(() => {
     _ = output("work lists")
-    write_file("lists/.everypair/block-47", "noise")
+    write_file("lists/.everypair/block-47.v2", "noise")
     run = run_command("work lists")
     expect run.stdout == "Compared 2 pairs in 1 block, and loaded 3 lists.\n"
     expect run.stderr.contains("is damaged") and run.exit_code == 0
     expect output("work lists") == nothing_to_do
+  })
+}
+
+// A block that was saved by a version that took each of these words for one letter.
+const earlier_block =
+  "1d0f25548110236282257fc0904142414183ba42257fc090828ab72ce01a40420f0182d02520841f"
+    + "e48a4225caf367e51ff080d13a267b0cef82d02520841f03ae0f7391bceb9a1f25ab87358913fa05"
+
+test "results that an earlier version measured another way are neither used nor replaced"
+    with scenarios {
+  with_lists(() => {
+    write_file("other/A.tsv", "woman\tस्त्री")
+    write_file("other/B.tsv", "woman\tस्त्रा")
+    saved = codec.from_hex(earlier_block) else panic("it's hex")
+    write_file("other/.everypair/block-1b", saved)
+    expect output("outstanding other") == tabbed(["first second reason claimed", "A B new no"])
+
+    _ = output("work other")
+    expect output("table other --min-shared 1")
+      == tabbed(["language A B", "A 0.000000 0.333333", "B 0.333333 0.000000"])
+    expect read_file_bytes("other/.everypair/block-1b") == saved
   })
 }
 

@@ -1,5 +1,7 @@
 // Compares two word lists. A Score's distance is private to this module, so the only way to get
 // one is through `verdict`, which withholds it if too few meanings are shared.
+//
+// A change to the measure makes saved results wrong, so raise `method` in store.stet with it.
 import bytes { Bytes }
 import ./edit_distance { Ruler, edits }
 import ./word_list { Meaning, Synonyms, Word, WordList }

@@ -11,6 +11,11 @@ import system { Disk }
 import ./pairs { Block }
 import ./results { Results }
 
+// A revision only covers a list's bytes, so raise this whenever the same two files would get
+// another score. Each method has its own files, so that old and new workers don't undo each other's
+// work.
+const method = 2
+
 pub type Store { folder: Path }
 
 // The right to save one block. Dropping it releases the lock.
@@ -18,7 +23,7 @@ pub type LockedBlock { results_file: Path, lock_file: io.File }
 
 pub fn Store.new(lists_folder: Path) -> Store { Store { folder: "{lists_folder}/.everypair" } }
 
-fn Store.results_file(self, block: Block) -> Path { "{@folder}/block-{block.name()}" }
+fn Store.results_file(self, block: Block) -> Path { "{@folder}/block-{block.name()}.v{method}" }
 
 fn Store.lock_file(self) -> Path { "{@folder}/locks" }
 

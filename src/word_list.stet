@@ -1,4 +1,7 @@
 // Reads a word list. Each line has a meaning, a tab, and the words for that meaning.
+//
+// A change to how a list is read makes saved results wrong, so raise `method` in store.stet with
+// it.
 import unicode
 
 // Meanings and letters are numbered as they're first seen, so that comparing them is cheap. Lists

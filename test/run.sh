@@ -30,7 +30,7 @@ expect_same "$(grep '^everypair: ' warnings | cut -d : -f 2 | tr -d '\n')" \
 echo 'A link that is planted among the results never lets a worker change a list.'
 mkdir original
 cp lists/Danish.tsv lists/Dutch.tsv original
-for name in block-48 locks; do  # Danish and Dutch are in block 48.
+for name in block-48.v2 locks; do  # Danish and Dutch are in block 48.
   for kind in hard symbolic; do
     rm -rf planted
     cp -r original planted
