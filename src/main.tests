@@ -161,6 +161,16 @@ test "a list with a mistake holds up only its own pairs" with scenarios {
   })
 }
 
+test "a list whose lines end in CR alone isn't taken for one long comment" with scenarios {
+  with_lists(() => {
+    write_file("lists/Dutch.tsv", "# Dutch\rdog\thond\rsun\tzon\rwater\twater\r")
+    run = run_command("work lists")
+    expect run.stderr == "everypair: Dutch.tsv:1: lines have to end in LF or CR LF\n"
+    expect run.exit_code == 1
+    expect not run_command("table lists --min-shared 3").stdout.contains("incomparable")
+  })
+}
+
 test "a damaged block is computed again" with scenarios {
   with_lists(() => {
     _ = output("work lists")
