@@ -77,6 +77,40 @@ test "a mistake is reported with its line" {
   expect read_back(['\n', 'a', '\t', 0xf6]) fails Mistake { line_number: 2, kind: :not_utf8 }
 }
 
+// An editor may show any of these as the end of a line.
+table LineEnd         | characters: Str {
+  lf                  | "\n"
+  cr_lf               | "\r\n"
+  cr                  | "\r"
+  vertical_tab        | "\u{b}"
+  form_feed           | "\u{c}"
+  next_line           | "\u{85}"
+  line_separator      | "\u{2028}"
+  paragraph_separator | "\u{2029}"
+}
+
+table Line | characters: Str {
+  word     | "dog\thund"
+  synonyms | "sun\tsol, sunna\t"
+  gap      | "moon\t"
+  comment  | "# checked"
+  blank    | ""
+}
+
+test "however its lines end, a list is refused or read as it looks" (lines: List<(Line, LineEnd)>) {
+  typed = lines.map(((line, end)) => "{line.characters}{end.characters}").join("")
+  found = read_back(typed) catch Mistake(_) {
+    expect lines.any(((_, end)) => end is not :lf | :cr_lf)
+    return
+  }
+
+  expect found == read_back(lines.map(((line, _)) => "{line.characters}\n").join(""))
+}
+
+test "a CR may end any cell, as it does when files with CR LF are pasted side by side" {
+  expect read_back("# meanings\r\t# Danish\r\ndog\r\thund\r\r\n") == "dog=hund"
+}
+
 test "any text is read or refused, without a panic" (meaning: Text, word: Text, rest: List<u8>) {
   _ = read_back(concat(["{meaning}\t{word}\n", rest])) catch Mistake(_) { "" }
 }
