@@ -27,6 +27,8 @@ SPEC.md leaves these open. Each has the answer that the program gives today.
 - Hidden files and subfolders' files aren't lists. A link that leads out of the folder is unusable.
 - A list with a mistake in any line, such as a missing tab or a third column, is unusable until it's
   mended. Its first mistake is reported.
+- Lines end in LF or CR LF. Any other line break, such as a CR alone, is a mistake if more of its
+  cell follows.
 - Undoing an edit makes the old results current again, unless a worker has replaced them.
 - Renaming a list makes it a new language. A removed language leaves the reports at once, and its
   results leave the disk when their blocks are next saved.

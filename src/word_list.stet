@@ -18,6 +18,7 @@ pub data WordList { words: Map<Meaning, Synonyms> }
 
 pub table MistakeKind | message: Str {
   not_utf8            | "the text isn't UTF-8"
+  other_line_end      | "lines have to end in LF or CR LF"
   no_tab              | "expected a meaning, a tab and a word"
   no_meaning          | "the meaning is missing"
   extra_column        | "expected only two columns (put commas between synonyms)"
@@ -51,6 +52,7 @@ pub fn Vocabulary.parse(edit self, contents: [u8]) -> WordList {
 fn split_line(line: [u8]) -> (Str, Str)? {
   text = line.utf8() else fail MistakeKind.not_utf8
   trimmed = unicode.trim(text)
+  if trimmed.split('\t').any(spans_lines) { fail MistakeKind.other_line_end }
   if trimmed.is_empty() or trimmed.starts_with("#") { return none }
 
   (meaning, some(spellings)) = text.cut('\t') else fail MistakeKind.no_tab
@@ -59,6 +61,14 @@ fn split_line(line: [u8]) -> (Str, Str)? {
   // A spreadsheet may add empty cells at the end of a row.
   if spellings.trim_end().has('\t') { fail MistakeKind.extra_column }
   (meaning, spellings)
+}
+
+// What an editor shows as the next line mustn't pass for more of a comment or a word.
+fn spans_lines(cell: Str) -> Bool {
+  (content, _) = unicode.split_suffix_where(cell, character => character.is_space())
+  content.chars.any(
+    character => character is '\r' | '\u{b}' | '\u{c}' | '\u{85}' | '\u{2028}' | '\u{2029}'
+  )
 }
 
 // Returns none for a gap. If "?" counted as a word, two lists' gaps would be a perfect match.
