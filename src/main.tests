@@ -66,11 +66,14 @@ test "a verbose worker says what it loaded and reused" with scenarios {
   })
 }
 
-// Returns the pairs that `outstanding` lists, by the names of their blocks.
+// Returns the new and stale pairs, by the names of their blocks.
 fn outstanding_by_block(folder: Str) -> Map<Text, List<Pair>> {
   var blocks = Map<Text, List<Pair>>()
-  for line in output("outstanding {folder}").lines()[1..] {
+  run = run_command("outstanding {folder}")
+  expect run.stdout.contains("unusable") or run == CommandResult { stdout: run.stdout }
+  for line in run.stdout.lines()[1..] {
     cells = line.split('\t').list()
+    if cells[2] == "unusable" { continue }
     pair = Pair.of(cells[0], cells[1]) else panic("a pair has two names")
     blocks.get_or_insert(pair.block().name(), []).push(pair)
   }
@@ -128,6 +131,37 @@ test "a worker takes blocks whose lists it has loaded, before any that make it l
     lines = output("work many -v").lines()
     expect_loaded_lists_first(lines[..lines.size - 1], due, Set())
   })
+}
+
+type ListNumber = Int where 0 <= it < 24
+
+// A block that computes nothing isn't printed, so the worker may have loaded more than this knows.
+fn expect_no_early_loading(mistaken: [ListNumber], edited: [ListNumber]) {
+  with_lists(() => {
+    for number in 0..24 { write_file("many/L{number}.tsv", "dog\thund") }
+    if not edited.is_empty() { _ = output("work many") }
+    for number in edited { write_file("many/L{number}.tsv", "dog\thond") }
+    for number in mistaken { write_file("many/L{number}.tsv", "dog hund") }
+
+    var due = outstanding_by_block("many"), loaded = Set<Text>()
+    lines = run_command("work many -v").stdout.lines()
+    for line in lines[..lines.size - 1] {
+      pairs = due.swap_remove(line.trim_prefix("Block ").cut(':').0) else panic("{line} wasn't due")
+      if not line.contains(", 0 lists loaded") {
+        for _, others in due { expect not loaded.has_all(languages_in(others)) }
+      }
+
+      loaded.add_all(languages_in(pairs))
+    }
+
+    expect due.is_empty()
+  })
+}
+
+// Each of these is in a group with a good list.
+test "lists with mistakes don't make a worker put off blocks that need no loading" with scenarios {
+  run_as_written()
+  expect_no_early_loading(mistaken: [0, 1, 8, 9], edited: [])
 }
 
 test "a watching worker still prefers the lists that it loaded before an edit" with scenarios {
