@@ -164,6 +164,13 @@ test "lists with mistakes don't make a worker put off blocks that need no loadin
   expect_no_early_loading(mistaken: [0, 1, 8, 9], edited: [])
 }
 
+test "that holds whichever lists have mistakes or edits" (
+  mistaken: List<ListNumber>,
+  edited: List<ListNumber>,
+) with scenarios {
+  expect_no_early_loading(mistaken, edited)
+}
+
 test "a watching worker still prefers the lists that it loaded before an edit" with scenarios {
   run_as_written()
   with_lists(() => {

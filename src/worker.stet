@@ -96,6 +96,21 @@ fn languages_in(pairs: [Pair]) -> List<Text> {
 
 // Returns the blocks that it couldn't lock.
 fn Worker.work_through(edit self, take jobs: List<Job>) -> List<Block> {
+  // It chooses by what's loaded now, and no job counts on a list that it knows to be unusable or
+  // gone.
+  claim before schedule.choose(among, loaded) {
+    (last Shelf.loaded(_) returned found and found == loaded)
+      and last Shelf.revisions(_) returned usable
+      and every job in among {
+        every language in job.languages { usable.has(language) }
+      }
+  }
+
+  // It tries the block that it chose.
+  claim before Worker.try_block(_, block) {
+    last schedule.choose(among, _) returned some(at) and among.get(at)?.block == block
+  }
+
   var held_by_others = List<Block>()
   while tasks.yield_now() and schedule.choose(jobs, @shelf.loaded()) is some(at) {
     block = jobs.remove(at).block
