@@ -38,6 +38,8 @@ SPEC.md leaves these open. Each has the answer that the program gives today.
 - A version of the program that measures differently computes every pair again. It leaves the
   earlier version's results in `.everypair`, unused.
 - A damaged block of results gets a warning, and its pairs are outstanding again.
+- A worker works out which lists each block needs at the start of a round, and again if one of those
+  turns out to be unusable or gone. An edit doesn't change that plan until the next round.
 - A worker waits for blocks that others hold, even if the holder is suspended, and says so after 5 s.
 - A worker that's asked to stop has 30 s to finish its block, and a second Ctrl-C ends it at once.
 - A watching worker also looks at the lists once a minute, in case it wasn't told of a change.

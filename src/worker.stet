@@ -94,7 +94,8 @@ fn languages_in(pairs: [Pair]) -> List<Text> {
   languages.keys()
 }
 
-// Returns the blocks that it couldn't lock.
+// Returns the blocks that it couldn't lock. It ends the round early if a list that's needed turns
+// out to be unusable or gone, since the jobs no longer say what their blocks would load.
 fn Worker.work_through(edit self, take jobs: List<Job>) -> List<Block> {
   // It chooses by what's loaded now, and no job counts on a list that it knows to be unusable or
   // gone.
@@ -112,7 +113,10 @@ fn Worker.work_through(edit self, take jobs: List<Job>) -> List<Block> {
   }
 
   var held_by_others = List<Block>()
-  while tasks.yield_now() and schedule.choose(jobs, @shelf.loaded()) is some(at) {
+  while tasks.yield_now() {
+    usable = @shelf.revisions()
+    if not jobs.all(job => job.languages.all(language => usable.has(language))) { break }
+    at = schedule.choose(jobs, @shelf.loaded()) else break
     block = jobs.remove(at).block
     if not tasks.uncanceled(forever, () => @try_block(block)) { held_by_others.push(block) }
   }
