@@ -717,6 +717,30 @@ test "a watching worker finds an edit that it isn't told of, within a minute" wi
   })
 }
 
+test "a watching worker carries on in a folder that's restored from a backup" with scenarios {
+  with_lists(() => {
+    for language in Language.all {
+      write_file(
+        "backup/{language.title}.tsv",
+        read_file(list_file(language)) else panic("it's there"),
+      )
+    }
+
+    worker = start_command("work lists --watch")
+    wait(5s)
+    main_host().run_function(() => {
+      io.rename("lists", "replaced")
+      io.rename("backup", "lists")
+    })
+
+    wait(5s)
+    expect worker.stderr() == "" and worker.exit_code() is none
+    write_file("lists/Dutch.tsv", corrected)
+    wait(2s)
+    expect table_now() == corrected_table()
+  })
+}
+
 test "a watching worker misses no edit, whenever it's made" with scenarios {
   with_lists(() => {
     (worker, _) = interrupted(
