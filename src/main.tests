@@ -717,27 +717,72 @@ test "a watching worker finds an edit that it isn't told of, within a minute" wi
   })
 }
 
-test "a watching worker carries on in a folder that's restored from a backup" with scenarios {
-  with_lists(() => {
-    for language in Language.all {
-      write_file(
-        "backup/{language.title}.tsv",
-        read_file(list_file(language)) else panic("it's there"),
-      )
-    }
+// The ways in which editors and backup tools put a new list in place.
+type Saving = in_place | renamed_over | moved_aside | folder_swapped | folder_remade
 
+fn save_dutch(saving: Saving, contents: Str) {
+  main_host().run_function(() => {
+    file: Path = "lists/Dutch.tsv"
+    match saving {
+      :in_place => {
+        opened = io.open_to_write(file)
+        opened.resize(0)
+        opened.add(contents)
+      }
+      :renamed_over => io.save(file, contents)
+      :moved_aside => {
+        io.rename(file, "lists/Dutch.tsv~")
+        io.open_to_write(file).add(contents)
+      }
+      :folder_swapped | :folder_remade => {
+        io.remove_tree("replaced")
+        io.make_folders("backup")
+        for language in Language.all {
+          io.copy_file("lists/{language.title}.tsv", "backup/{language.title}.tsv")
+        }
+
+        io.save("backup/Dutch.tsv", contents)
+        if saving is :folder_swapped {
+          io.rename("lists", "replaced")
+        } else {
+          io.remove_tree("lists")
+        }
+
+        io.rename("backup", "lists")
+      }
+    }
+  })
+}
+
+fn expect_watcher_to_follow(savings: [Saving]) {
+  with_lists(() => {
     worker = start_command("work lists --watch")
     wait(5s)
-    main_host().run_function(() => {
-      io.rename("lists", "replaced")
-      io.rename("backup", "lists")
-    })
+    for number, saving in savings {
+      save_dutch(saving, "{corrected}\n# {number}")
+      wait(5s)
+      expect worker.stderr() == "" and worker.exit_code() is none
+      expect table_now() == corrected_table()
+    }
+  })
+}
 
+test "a watching worker carries on in a folder that's restored from a backup" with scenarios {
+  expect_watcher_to_follow([:folder_swapped, :in_place])
+}
+
+test "it follows any way of saving, after any other" with scenarios {
+  run_as_written()
+  expect_watcher_to_follow([each(Saving.all), each(Saving.all)])
+}
+
+test "a watching worker ends if its folder is gone for good" with scenarios {
+  with_lists(() => {
+    worker = start_command("work lists --watch")
     wait(5s)
-    expect worker.stderr() == "" and worker.exit_code() is none
-    write_file("lists/Dutch.tsv", corrected)
-    wait(2s)
-    expect table_now() == corrected_table()
+    main_host().run_function(() => io.rename("lists", "moved"))
+    expect worker.wait_for_exit(5s) == 2
+    expect worker.stderr() == "everypair: \"lists\": no such file or folder\n"
   })
 }
 
