@@ -43,3 +43,4 @@ SPEC.md leaves these open. Each has the answer that the program gives today.
 - A worker waits for blocks that others hold, even if the holder is suspended, and says so after 5 s.
 - A worker that's asked to stop has 30 s to finish its block, and a second Ctrl-C ends it at once.
 - A watching worker also looks at the lists once a minute, in case it wasn't told of a change.
+  It carries on if the whole folder is replaced, but exits with 2 if there's none when it looks.
