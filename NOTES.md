@@ -32,8 +32,9 @@ SPEC.md leaves these open. Each has the answer that the program gives today.
 - Undoing an edit makes the old results current again, unless a worker has replaced them.
 - Renaming a list makes it a new language. A removed language leaves the reports at once, and its
   results leave the disk when their blocks are next saved.
-- Distances are rounded to six places. Neighbors that tie there share a rank, and are all listed,
-  even beyond `-n`. A language that has no neighbors gets a row with empty cells.
+- Distances are rounded to six places, and an exact half goes to the even digit. Neighbors that tie
+  there share a rank, and are all listed, even beyond `-n`. A language that has no neighbors gets a
+  row with empty cells.
 - The table's diagonal is always 0.
 - A version of the program that measures differently computes every pair again. It leaves the
   earlier version's results in `.everypair`, unused.

@@ -133,6 +133,19 @@ test "a worker takes blocks whose lists it has loaded, before any that make it l
   })
 }
 
+test "workers don't all start on the same block" with scenarios {
+  run_as_written()
+  with_lists(() => {
+    var first_lines = Set<Text>()
+    for _ in 0..10 {
+      main_host().run_function(() => io.remove_tree("lists/.everypair"))
+      _ = first_lines.add(output("work lists -v").lines()[0])
+    }
+
+    expect first_lines.size > 1
+  })
+}
+
 type ListNumber = Int where 0 <= it < 24
 
 // A block that computes nothing isn't printed, so the worker may have loaded more than this knows.

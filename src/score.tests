@@ -20,6 +20,13 @@ test "the distance is the mean share of the longer word that has to change" {
   expect shown("dog\thund\nsun\tsol", "sun\tsun\ndog\thound") == "0.433333"
 }
 
+test "an exact half of a millionth rounds to the even digit" {
+  (changed, expected) = each((1, "0.007812"), (3, "0.023438"))
+  first = List.filled_by(128, meaning => "{meaning}\ta")
+  second = List.filled_by(128, meaning => "{meaning}\t{if meaning < changed { "b" } else { "a" }}")
+  expect shown(first.join("\n"), second.join("\n")) == expected
+}
+
 test "each consonant of a conjunct is a letter" {
   expect shown("woman\tस्त्री", "woman\tस्त्रा") == "0.333333"
 }

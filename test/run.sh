@@ -46,3 +46,20 @@ for name in block-48.v2 locks; do  # Danish and Dutch are in block 48.
     diff -r -x .everypair original planted
   done
 done
+
+echo 'Nor does it if the results are kept elsewhere, through a link.'
+rm -rf planted
+cp -r original planted
+mkdir elsewhere
+ln -s ../elsewhere planted/.everypair
+"$PROGRAM" work planted > /dev/null
+expect_same "$(ls elsewhere | tr '\n' ' ')" 'block-48.v2 locks '
+ln -sf ../planted/Dutch.tsv elsewhere/block-48.v2
+ln -s Dutch.tsv planted/block-48.v2
+for place in ../elsewhere .; do
+  ln -sfn "$place" planted/.everypair
+  code=0
+  "$PROGRAM" work planted > /dev/null 2>&1 || code=$?
+  expect_same "$code" 2
+  diff -r -x .everypair -x block-48.v2 original planted
+done
