@@ -27,6 +27,8 @@ pub type Shelf {
 
 pub fn Shelf.new(folder: Path) -> Shelf { Shelf { folder, vocabulary: Vocabulary.new() } }
 
+pub spec fn Shelf.knows(self, language: Text) -> Bool { @entries.has(language) }
+
 // Hidden files are left out, since editors keep their locks and drafts in those.
 pub fn language_of(file_name: Str) -> Str? {
   if file_name.starts_with(".") { none } else { file_name.strip_suffix(extension) }
@@ -55,6 +57,10 @@ pub fn Shelf.recheck(edit self, languages: Set<Text>) {
 
 // Parses a list if that hasn't been done. It may turn out to be unusable, or at a newer revision.
 pub fn Shelf.load(edit self, language: Str) {
+  claim every other: Text {
+    if (old self).knows(other) { @knows(other) }
+  }
+
   if @entries.get(language)?.state is not some(:unloaded(_)) { return }
   (stat, contents) = @read(language) else return
   @load_count += 1
@@ -92,6 +98,10 @@ fn Shelf.examine(edit self, language: Str) {
 
 // If the file can't be read, this records why. One bad list mustn't hold up all the others.
 fn Shelf.read(edit self, language: Str) -> (io.Stat, List<u8>)? {
+  claim every other: Text {
+    if (old self).knows(other) { @knows(other) }
+  }
+
   read_regular_file(@file(language)) catch e {
     @entries[language] = Entry { stat: none, state: :unreadable(e.reason) }
     none

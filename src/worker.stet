@@ -147,6 +147,17 @@ fn Worker.try_block(edit self, block: Block) -> Bool {
       }
   }
 
+  // What it saves has every result that was current, unchanged.
+  claim before LockedBlock.save(_, saving) {
+    last Store.read(_, _) returned saved
+      and last Shelf.revisions(_) returned revisions
+      and every pair: Pair {
+        if saved.is_current(pair, revisions) {
+          saving.standing(pair, revisions) == saved.standing(pair, revisions)
+        }
+      }
+  }
+
   // It saves them before it takes another block, so a kill loses only this one.
   claim if succeeds {
     after Results.compute returned _ { LockedBlock.save returned _ }
@@ -169,7 +180,14 @@ fn Worker.try_block(edit self, block: Block) -> Bool {
   loads = @load(needed)
 
   var computed = 0
+  spec as_read = results
   for pair in outstanding {
+    invariant every other: Pair {
+      if as_read.is_current(other, revisions) {
+        results.standing(other, revisions) == as_read.standing(other, revisions)
+      }
+    }
+
     // A list that didn't load is unusable, and the shelf has recorded why.
     first = @shelf.edition(pair.first) else continue
     second = @shelf.edition(pair.second) else continue
@@ -193,6 +211,10 @@ fn Worker.try_block(edit self, block: Block) -> Bool {
 
 // Returns how many of these lists weren't loaded already.
 fn Worker.load(edit self, languages: [Text]) -> Int {
+  claim every other: Text {
+    if (old @shelf).knows(other) { @shelf.knows(other) }
+  }
+
   loads_before = @shelf.load_count
   for language in languages { @shelf.load(language) }
   loads = @shelf.load_count - loads_before
