@@ -8,7 +8,19 @@ SPEC.md leaves these open. Each has the answer that the program gives today.
   word's length, and these are averaged over the shared meanings. Of synonyms, the closest count.
   There's no correction for chance resemblance.
 - **What is one letter?** A character with its combining marks. So `ã` is one, and `tʰ` is two.
+  The conjunct `स्त्री` is three, and a Korean syllable is one.
 - **What is an edit?** Any change to a file's bytes, even in a comment. Saving the same bytes isn't.
+- **Are a spreadsheet's quotes part of a word?** Yes, since `"` is a letter in X-SAMPA and ASJP. So
+  a cell that's exported as `"hund, köter"` is 0.2 from `hund`, with no warning. The alternative is
+  to unquote or refuse a cell that begins and ends with one.
+- **May a list have a header row?** Only as a comment. Otherwise two lists with the same header
+  share one more meaning, at a distance of 0. The alternative is to skip an agreed header.
+- **What else marks a gap?** Nothing but an empty cell, `?` and `-`. So `–` or `??` in two lists is a
+  perfect match. The alternative is to treat any run of dashes or question marks as a gap.
+- **Do invisible characters count?** Yes. A pasted direction mark is a letter, and a byte-order mark
+  after the file's start makes another meaning. The alternative is to drop or refuse them.
+- **Are the tables for programs or for spreadsheets?** For programs, so a name that begins with `=`
+  is printed as it is, and a spreadsheet may run it. The alternative is to put `'` before it.
 
 ## Rules that must always hold
 1. A pair of languages never has two current results, whichever way round I name it.
@@ -35,6 +47,7 @@ SPEC.md leaves these open. Each has the answer that the program gives today.
 - Distances are rounded to six places, and an exact half goes to the even digit. Neighbors that tie
   there share a rank, and are all listed, even beyond `-n`. A language that has no neighbors gets a
   row with empty cells.
+- In a report, a byte of a file's name that isn't UTF-8 is printed as a private-use character.
 - The table's diagonal is always 0.
 - A version of the program that measures differently computes every pair again. It leaves the
   earlier version's results in `.everypair`, unused.

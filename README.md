@@ -80,11 +80,13 @@ Proved:
 - **A worker's block.** Each block has its own lock, and a worker gets it before it reads the
   results that it will add to. It computes only that block's pairs that weren't current by the
   revisions that it knew, each from the lists that it has loaded under those two names, and then
-  saves the block before it goes on. That it computes all of them, and that the lock keeps others
-  out, are only tested.
-- **The next block.** Of the blocks that it has yet to try in a round, a worker picks one that needs
-  no loading if there is one, and otherwise one that reuses the most lists. Working out which blocks
-  are due and what each needs is only tested, by checking every block of a run on 40 lists.
+  saves the block before it goes on. What it saves still has every result that was current by those
+  revisions. That it computes all of the others, that they're in what it saves, and that the lock
+  keeps other workers out, are only tested.
+- **The next block.** Of the blocks that are left in its plan for a round, a worker tries one whose
+  planned lists are all loaded if there is one, and otherwise one that reuses the most. It never
+  chooses from a plan that needs a list that it knows to be unusable or gone. Making the plan is only
+  tested, by checking every block of runs on up to 40 lists, some with edits and mistakes.
 
 Only tested:
 - All four reports and the number of pairs compared, against a model of the whole program, through
@@ -98,4 +100,5 @@ Only tested:
 Checked by the compiler: reading the folder for a report writes no file.
 
 Checked at run time: the program can't write outside `FOLDER/.everypair`, so it can't change a list,
-even through a symbolic link that's planted there. Saved results have a checksum.
+even through a symbolic link that's planted there. If `.everypair` is itself a link to a folder
+elsewhere, the results and the lock file are written in that folder. Saved results have a checksum.
