@@ -74,7 +74,9 @@ fn edits(from: [u8], to: [u8]) -> Int {
 }
 
 // Returns a distance for each meaning that both have.
-fn word_distances(ours: Lines, theirs: Lines) -> List<F64> {
+fn word_distances(first: Lines, second: Lines) -> List<F64> {
+  // A generated list can repeat a line hundreds of times, and `edits` is slow.
+  (ours, theirs) = (Set.of(first).keys(), Set.of(second).keys())
   Meaning.all.filter_map(meaning => {
     var closest: F64? = none
     for (our_meaning, our) in ours {
