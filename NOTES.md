@@ -3,13 +3,6 @@
 ## Open questions
 SPEC.md leaves these open. Each has the answer that the program gives today.
 
-- **How few shared meanings are too few?** Fewer than 20, unless a report is given `--min-shared`.
-- **How do word distances become a language distance?** Each edit distance is divided by the longer
-  word's length, and these are averaged over the shared meanings. Of synonyms, the closest count.
-  There's no correction for chance resemblance.
-- **What is one letter?** A character with its combining marks. So `ã` is one, and `tʰ` is two.
-  The conjunct `स्त्री` is three, and a Korean syllable is one.
-- **What is an edit?** Any change to a file's bytes, even in a comment. Saving the same bytes isn't.
 - **Are a spreadsheet's quotes part of a word?** Yes, since `"` is a letter in X-SAMPA and ASJP. So
   a cell that's exported as `"hund, köter"` is 0.2 from `hund`, with no warning. The alternative is
   to unquote or refuse a cell that begins and ends with one.
@@ -19,8 +12,6 @@ SPEC.md leaves these open. Each has the answer that the program gives today.
   perfect match. The alternative is to treat any run of dashes or question marks as a gap.
 - **Do invisible characters count?** Yes. A pasted direction mark is a letter, and a byte-order mark
   after the file's start makes another meaning. The alternative is to drop or refuse them.
-- **Are the tables for programs or for spreadsheets?** For programs, so a name that begins with `=`
-  is printed as it is, and a spreadsheet may run it. The alternative is to put `'` before it.
 
 ## Rules that must always hold
 1. A pair of languages never has two current results, whichever way round I name it.
@@ -34,6 +25,12 @@ SPEC.md leaves these open. Each has the answer that the program gives today.
 7. My word lists are never changed.
 
 ## Other rules
+- A pair needs 20 shared meanings, unless a report is given `--min-shared`.
+- Each edit distance is divided by the longer word's length, and these are averaged over the shared
+  meanings. Of synonyms, the closest count. There's no correction for chance resemblance.
+- A letter is a character with its combining marks. So `ã` is one, and `tʰ` is two. The conjunct
+  `स्त्री` is three, and a Korean syllable is one.
+- An edit is any change to a file's bytes, even in a comment. Saving the same bytes isn't one.
 - Meanings match whatever their case, but case matters in words, as it does in X-SAMPA and ASJP.
 - A space inside a word counts as a letter.
 - Hidden files and subfolders' files aren't lists. A link that leads out of the folder is unusable.

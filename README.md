@@ -40,6 +40,9 @@ averaged over the meanings that both lists have. A pair that shares fewer than 2
 | `status FOLDER` | Counts the pairs of each kind |
 
 The three tables are tab-separated. Save them outside the folder, or they'll be taken for lists.
+Names are printed as they are, even with `=` first, as in `=Hoan`. A spreadsheet may run such a name
+as a formula, so import the tables' names as text.
+
 The exit code is 1 if a list is unusable, in which case the rest of the job is still done, and 2 if
 the command couldn't do its job.
 
