@@ -315,6 +315,41 @@ test "a pair needs 20 shared meanings by default, and never fewer than 1" with s
   })
 }
 
+// Compares the lists, which have to be usable, and returns the rows of `neighbors`.
+fn neighbors_among(lists: [(Str, Str)], summary: Str) -> List<Text> {
+  for (name, contents) in lists { write_file("other/{name}.tsv", contents) }
+  expect output("work other") == "{summary}\n"
+  output("neighbors other --min-shared 1").lines()[1..].map(row => row.replace("\t", " "))
+}
+
+test "a spreadsheet's quotes aren't letters, but those of X-SAMPA and ASJP are" with scenarios {
+  with_lists(() => {
+    quoted = [
+      [`"# from the sheet, 2nd copy"`, `""`].join("\t"),
+      [`"dog"`, `"köter, hund"`, `""`].join("\t"),
+      [`""`, `""`].join("\t"),
+      [`"cat"`, ` "k""at""" `].join("\t"),
+      [`"sun"`, `"""zOn"`].join("\t"),
+      [`"moon"`, `"?"`].join("\t"),
+    ]
+
+    lists: [(Str, Str)] = [
+      ("Plain", "dog\thund\ncat\tk\"at\"\nsun\t\"zOn\n"),
+      ("Quoted", quoted.join("\r\n") + "\r\n"),
+      ("Bare", "dog\t\"hund\", \"x\"\ncat\tkat\nsun\tzOn\nmoon\t?a\n"),
+    ]
+
+    expect neighbors_among(lists, "Compared 3 pairs in 3 blocks, and loaded 3 lists.") == [
+      "Bare 1 Plain 0.327778 3 0",
+      "Bare 1 Quoted 0.327778 3 0",
+      "Plain 1 Quoted 0.000000 3 0",
+      "Plain 2 Bare 0.327778 3 0",
+      "Quoted 1 Plain 0.000000 3 0",
+      "Quoted 2 Bare 0.327778 3 0",
+    ]
+  })
+}
+
 test "a name can't break the table's columns" with scenarios {
   with_lists(() => {
     write_file("other/a\tb.tsv", "")
