@@ -7,7 +7,7 @@ import server/scenarios {
   CommandResult, becomes_true, main_host, read_file_bytes, set_disk_fault, read_file, remove_file,
   run_command, start_command, wait, write_file,
 }
-import ./model { Draft, Language, Lines, Model }
+import ./model { Draft, Language, Lines, Model, Style }
 import ./pairs { Pair }
 import ./store { Store }
 
@@ -852,6 +852,7 @@ test "a watching worker misses no edit, whenever it's made" with scenarios {
 
 type Step =
   | write(Language, Lines)
+  | restyle(Language, Style)
   | toggle_comment(Language)
   | toggle_mistake(Language)
   | remove(Language)
@@ -882,6 +883,9 @@ fn Folder.change(edit self, language: Language, draft: Draft?) {
 fn Folder.take_step(edit self, step: Step) {
   match step {
     :write(language, lines) => @change(language, Draft { lines })
+    :restyle(language, style) => if @model.draft(language) is some(draft) {
+      @change(language, Draft { ..draft, style })
+    }
     :toggle_comment(language) => if @model.draft(language) is some(draft) {
       @change(language, Draft { ..draft, has_comment: not draft.has_comment })
     }
@@ -920,11 +924,20 @@ fn Folder.expect_same_reports(self, count: Int, min_shared: Int) {
   }
 }
 
-fn expect_same_as_model(first_lists: [Lines; 4], steps: [Step], count: Int, min_shared: Int) {
+fn expect_same_as_model(
+  first_lists: [Lines; 4],
+  steps: [Step],
+  count: Int,
+  min_shared: Int,
+  styles: [Style; 4] = [Style {}; 4],
+) {
   with_lists(() => {
     var folder = Folder { model: Model.new() }
     for language in Language.all {
-      folder.put(language, Draft { lines: first_lists[Int(language)] })
+      folder.put(language, Draft {
+        lines: first_lists[Int(language)],
+        style: styles[Int(language)],
+      })
     }
 
     for step in [Step.work] + steps {
@@ -938,11 +951,12 @@ type UpToThree = Int where 1 <= it <= 3
 
 test "after any edits, every report and the work done match a model" (
   first_lists: [Lines; 4],
+  styles: [Style; 4],
   steps: List<Step>,
   count: UpToThree,
   min_shared: UpToThree,
 ) with scenarios {
-  expect_same_as_model(first_lists, steps.first_items(8), count, min_shared)
+  expect_same_as_model(first_lists, steps.first_items(8), count, min_shared, styles)
 }
 
 // Generated steps seldom line up like these.

@@ -11,14 +11,27 @@ pub type Meaning = dog | sun | water
 pub type Spelling = a | ab | ba | abc | cbab
 pub type Lines = List<(Meaning, Spelling)>
 
+// How a list was saved. That changes its bytes, and never its distances.
+pub data Style { is_quoted: Bool = false }
+
 // Two drafts are equal just when their bytes are.
-pub data Draft { lines: Lines, has_comment: Bool = false, has_mistake: Bool = false }
+pub data Draft {
+  lines: Lines,
+  style: Style = Style {},
+  has_comment: Bool = false,
+  has_mistake: Bool = false,
+}
+
+fn Style.line(self, cells: [Str]) -> Text {
+  quote = if @is_quoted { `"` } else { "" }
+  row(cells.map(cell => "{quote}{cell}{quote}"))
+}
 
 pub fn Draft.contents(self) -> Text {
-  var text = if @has_mistake { "no tab\n" } else { "" }
-  if @has_comment { text.add("# checked\n") }
-  for (meaning, word) in @lines { text.add("{meaning.name}\t{word.name}\n") }
-  text
+  var text = if @has_mistake { @style.line(["no tab"]) } else { "" }
+  if @has_comment { text.add(@style.line(["# checked"])) }
+  for (meaning, word) in @lines { text.add(@style.line([meaning.name, word.name])) }
+  text + @style.line(["", ""])  // This blank row shows the style even if there's no other.
 }
 
 // A pair's languages are in order, and so are the drafts that were last compared for it.

@@ -111,6 +111,86 @@ test "a CR may end any cell, as it does when files with CR LF are pasted side by
   expect read_back("# meanings\r\t# Danish\r\ndog\r\thund\r\r\n") == "dog=hund"
 }
 
+fn read_or_mistake(contents: Str) -> Text {
+  read_back(contents, ".") catch mistake { "line {mistake.line_number}: {mistake.kind.name}" }
+}
+
+table Piece | characters: Str {
+  dog       | "dog"
+  hund      | "hund"
+  quote     | `"`
+  comma     | ","
+  space     | " "
+  hash      | "#"
+  gap       | "?"
+  cr        | "\r"
+}
+
+table Padding | characters: Str {
+  nothing     | ""
+  space       | " "
+  no_break    | "\u{a0}"
+  cr          | "\r"
+}
+
+data SheetCell { before: Padding, pieces: List<Piece>, after: Padding, is_quoted: Bool }
+
+fn quoted(content: Str) -> Text { `"` + content.replace(`"`, `""`) + `"` }
+
+fn SheetCell.content(self) -> Text {
+  @pieces.first_items(3).map(piece => Text(piece.characters)).join("")
+}
+
+fn SheetCell.padded(self, content: Str) -> Text {
+  "{@before.characters}{content}{@after.characters}"
+}
+
+// A cell that begins and ends with a quote of its own could be taken for a quoted one if left bare.
+fn SheetCell.exported(self) -> Text {
+  content = @content()
+  has_to_be_quoted = content.trim().starts_with(`"`) and content.trim().ends_with(`"`)
+  @padded(if @is_quoted or has_to_be_quoted { quoted(content) } else { content })
+}
+
+// The expected list has § for each of its own quotes, so reading it involves no quoting.
+fn expect_quoting_to_change_nothing(rows: [List<SheetCell>]) {
+  exported = rows.map(row => row.map(cell => cell.exported()).join("\t"))
+  typed = rows.map(row => row.map(cell => cell.padded(cell.content())).join("\t"))
+  expect read_or_mistake(exported.join("\n"))
+    == read_or_mistake(typed.join("\n").replace(`"`, "§")).replace("§", `"`)
+}
+
+test "a list is read the same whichever of its cells are quoted" (rows: List<[SheetCell; 2]>) {
+  expect_quoting_to_change_nothing(rows.map(row => copy row[..]))
+}
+
+test "so is a row with any number of cells" (row: List<SheetCell>) {
+  expect_quoting_to_change_nothing([row])
+}
+
+// Returns every text that's made of at most `most` of the parts.
+fn all_texts(parts: [Str], most: Int) -> List<Text> {
+  if most == 0 { return [""] }
+  [Text("")] + all_texts(parts, most - 1).flat_map(rest => parts.map(first => "{first}{rest}"))
+}
+
+test "a quote is a letter in any cell that quoting couldn't have made" {
+  cells = all_texts([`"`, "a"], 8)
+  contents = Map.of(cells, content => (quoted(content), copy content))
+  for cell in cells {
+    word = contents.get(cell) else cell
+    expect read_back("x\t{cell}") == if word.is_empty() { "" } else { "x={word}" }
+  }
+}
+
+test "quotes never join cells or lines, and don't hide a comma" {
+  expect read_back("\"dog\thund\"") == `"dog=hund"`
+  expect read_back("dog\t\"hund\nsun\tsol\"") == `dog="hund sun=sol"`
+  expect read_back("dog\t\"hund\tköter\"") fails Mistake { line_number: 1, kind: :extra_column }
+  expect read_back("dog\t\"hund\nköter\"") fails Mistake { line_number: 2, kind: :no_tab }
+  expect read_back("dog\t\"hund, köter\"") == "dog=hund/köter"
+}
+
 test "any text is read or refused, without a panic" (meaning: Text, word: Text, rest: List<u8>) {
   _ = read_back(concat(["{meaning}\t{word}\n", rest])) catch Mistake(_) { "" }
 }
