@@ -3,9 +3,10 @@
 ## Open questions
 SPEC.md leaves these open. Each has the answer that the program gives today.
 
-- **Are a spreadsheet's quotes part of a word?** Yes, since `"` is a letter in X-SAMPA and ASJP. So
-  a cell that's exported as `"hund, köter"` is 0.2 from `hund`, with no warning. The alternative is
-  to unquote or refuse a cell that begins and ends with one.
+- **What if a word begins and ends with a `"` of its own?** A cell is unquoted once, so `"""a"""` is
+  the word `"a"`, as the spreadsheet shows it. But saved without quoting, that cell can't be told
+  from a quoted `a`, and is read as `a`. It's the one exception to rule 8. The alternative is to
+  unquote until nothing changes, which would drop those two letters either way.
 - **May a list have a header row?** Only as a comment. Otherwise two lists with the same header
   share one more meaning, at a distance of 0. The alternative is to skip an agreed header.
 - **What else marks a gap?** Nothing but an empty cell, `?` and `-`. So `–` or `??` in two lists is a
@@ -23,6 +24,7 @@ SPEC.md leaves these open. Each has the answer that the program gives today.
 5. A worker takes a block whose lists it has already loaded before one that makes it load more.
 6. I can kill a worker at any moment. I lose only the block that it was on, and another takes it.
 7. My word lists are never changed.
+8. A list gives the same distances whether or not my spreadsheet quoted its cells.
 
 ## Other rules
 - A pair needs 20 shared meanings, unless a report is given `--min-shared`.

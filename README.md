@@ -25,6 +25,11 @@ A language is a UTF-8 file `NAME.tsv`. Each line has a meaning, a tab and a word
 commas between them, or lines of their own. A word that's empty, `?` or `-` is a gap, and a line that
 begins with `#` is a comment.
 
+A cell may be quoted, as a spreadsheet does it: apart from white space around it, it opens with `"`,
+closes with another, and has every `"` between them doubled. The outer two are dropped, each doubled
+one is made single, and the line is read as if it were written that way. Any other `"` is a letter,
+as in X-SAMPA `"hUnt` and ASJP `k"at"`. Quotes never join cells or lines.
+
 A distance runs from 0 to 1. It's the share of the longer word's letters that have to change,
 averaged over the meanings that both lists have. A pair that shares fewer than 20 is `incomparable`.
 `--min-shared N` changes that for one report, with nothing to compute again.

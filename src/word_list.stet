@@ -32,8 +32,10 @@ pub fn Vocabulary.parse(edit self, contents: [u8]) -> WordList {
   var words = Map<Meaning, Synonyms>(), line_number = 0
   for line in (contents.strip_prefix("\u{feff}") else contents).split('\n') {
     line_number += 1
+    text = line.utf8() else fail Mistake { line_number, kind: :not_utf8 }
+    typed = unquote_cells(text)
     (name, spellings) =
-      (split_line(line) catch kind { fail Mistake { line_number, kind } }) else continue
+      (split_line(typed) catch kind { fail Mistake { line_number, kind } }) else continue
     meaning = number_of(edit @meanings, unicode.name_key(name))
     for spelling in spellings.split(',') {
       word = @parse_word(unicode.trim(spelling)) else continue
@@ -48,9 +50,24 @@ pub fn Vocabulary.parse(edit self, contents: [u8]) -> WordList {
   WordList { words }
 }
 
+// The line is cut into cells first, so quotes never join two.
+fn unquote_cells(line: Str) -> Text {
+  if not line.has('"') { return line }
+  line.split('\t').map(cell => unquote(cell) else cell).join("\t")
+}
+
+// Returns none if the cell isn't quoted. Its quotes are then letters, as in X-SAMPA and ASJP.
+fn unquote(cell: Str) -> Text? {
+  (before, rest) = unicode.split_prefix_where(cell, character => character.is_space())
+  (content, after) = unicode.split_suffix_where(rest, character => character.is_space())
+  inside = try content.strip_prefix(`"`)?.strip_suffix(`"`)
+  parts = inside.split_text(`""`)
+  if parts.any(part => part.has('"')) { return none }
+  "{before}{parts.join(`"`)}{after}"
+}
+
 // Returns a line's meaning and its words, or none for a blank line or a comment.
-fn split_line(line: [u8]) -> (Str, Str)? {
-  text = line.utf8() else fail MistakeKind.not_utf8
+fn split_line(text: Str) -> (Str, Str)? {
   trimmed = unicode.trim(text)
   if trimmed.split('\t').any(spans_lines) { fail MistakeKind.other_line_end }
   if trimmed.is_empty() or trimmed.starts_with("#") { return none }
