@@ -350,6 +350,18 @@ test "a spreadsheet's quotes aren't letters, but those of X-SAMPA and ASJP are" 
   })
 }
 
+test "dashes and question marks aren't a match, or a shared meaning" with scenarios {
+  with_lists(() => {
+    lists: [(Str, Str)] = [
+      ("A", "dog\thund\ncat\t–\nsun\t??, sol\nmoon\t—?\nfoot\t-ka\n"),
+      ("B", "dog\tperro\ncat\t–\nsun\t??, sal\nmoon\t—?\nfoot\t?ka\n"),
+    ]
+
+    expect neighbors_among(lists, "Compared 1 pair in 1 block, and loaded 2 lists.")
+      == ["A 1 B 0.555556 3 0", "B 1 A 0.555556 3 0"]
+  })
+}
+
 test "a name can't break the table's columns" with scenarios {
   with_lists(() => {
     write_file("other/a\tb.tsv", "")
