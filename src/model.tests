@@ -8,7 +8,18 @@ pub table Language | title: Str {
 }
 
 pub type Meaning = dog | sun | water
-pub type Spelling = a | ab | ba | abc | cbab
+
+pub table Spelling | characters: Str | is_gap: Bool {
+  a                | "a"             | false
+  ab               | "ab"            | false
+  ba               | "ba"            | false
+  abc              | "abc"           | false
+  cbab             | "cbab"          | false
+  suffix           | "-a"            | false
+  dash             | "–"             | true
+  unknown          | "??"            | true
+}
+
 pub type Lines = List<(Meaning, Spelling)>
 
 // How a list was saved. That changes its bytes, and never its distances.
@@ -30,7 +41,7 @@ fn Style.line(self, cells: [Str]) -> Text {
 pub fn Draft.contents(self) -> Text {
   var text = if @has_mistake { @style.line(["no tab"]) } else { "" }
   if @has_comment { text.add(@style.line(["# checked"])) }
-  for (meaning, word) in @lines { text.add(@style.line([meaning.name, word.name])) }
+  for (meaning, word) in @lines { text.add(@style.line([meaning.name, word.characters])) }
   text + @style.line(["", ""])  // This blank row shows the style even if there's no other.
 }
 
@@ -95,7 +106,9 @@ fn word_distances(first: Lines, second: Lines) -> List<F64> {
     for (our_meaning, our) in ours {
       for (their_meaning, their) in theirs {
         if our_meaning != meaning or their_meaning != meaning { continue }
-        share = F64(edits(our.name, their.name)) / F64(max(our.name.size, their.name.size))
+        if our.is_gap or their.is_gap { continue }
+        (from, to) = (our.characters, their.characters)
+        share = F64(edits(from, to)) / F64(max(from.size, to.size))
         closest = min(share, closest else 1.0)
       }
     }

@@ -34,6 +34,26 @@ test "a gap isn't a word" {
   expect read_back("dog\t\nsun\t?\nmoon\t - \nstar\t?, stern") == "star=stern"
 }
 
+const gap_marks = "?-\u{2010}\u{2011}\u{2012}\u{2013}\u{2014}\u{2015}\u{2212}"
+
+// These come just before and after the dashes, or look like gap marks.
+const other_marks = "a>.\u{2016}\u{2211}\u{2213}_¿"
+
+test "a word is a gap just when it's all question marks and dashes, even among synonyms" {
+  marks_to_try = (gap_marks + other_marks).char_list().map(mark => "{mark}")
+  for word in all_texts(marks_to_try.map(mark => mark[..]), 3) {
+    if word.chars.all(character => gap_marks.contains("{character}")) {
+      expect read_back("x\t{word}\ny\t{word} , sol, {word}") == "y=sol"
+    } else {
+      expect read_back("x\t{word}") == "x={word}"
+    }
+  }
+}
+
+test "a gap may be of any length, but has no space inside it" {
+  expect read_back("x\t{gap_marks.repeat(20)}\ny\t? ?") == "y=? ?"
+}
+
 test "a letter includes its marks, however they were typed" {
   expect read_back("hand\tma\u{303}o, m\u{e3}o", ".") == "hand=m.\u{e3}.o/m.\u{e3}.o"
   expect read_back("bread\tpɛ\u{303}, tʰa", ".") == "bread=p.ɛ\u{303}/t.ʰ.a"
