@@ -9,8 +9,6 @@ SPEC.md leaves these open. Each has the answer that the program gives today.
   unquote until nothing changes, which would drop those two letters either way.
 - **May a list have a header row?** Only as a comment. Otherwise two lists with the same header
   share one more meaning, at a distance of 0. The alternative is to skip an agreed header.
-- **What else marks a gap?** Nothing but an empty cell, `?` and `-`. So `–` or `??` in two lists is a
-  perfect match. The alternative is to treat any run of dashes or question marks as a gap.
 - **Do invisible characters count?** Yes. A pasted direction mark is a letter, and a byte-order mark
   after the file's start makes another meaning. The alternative is to drop or refuse them.
 
@@ -25,6 +23,7 @@ SPEC.md leaves these open. Each has the answer that the program gives today.
 6. I can kill a worker at any moment. I lose only the block that it was on, and another takes it.
 7. My word lists are never changed.
 8. A list gives the same distances whether or not my spreadsheet quoted its cells.
+9. A gap never counts as a shared meaning.
 
 ## Other rules
 - A pair needs 20 shared meanings, unless a report is given `--min-shared`.
@@ -34,7 +33,8 @@ SPEC.md leaves these open. Each has the answer that the program gives today.
   `स्त्री` is three, and a Korean syllable is one.
 - An edit is any change to a file's bytes, even in a comment. Saving the same bytes isn't one.
 - Meanings match whatever their case, but case matters in words, as it does in X-SAMPA and ASJP.
-- A space inside a word counts as a letter.
+- A space inside a word counts as a letter, so `? ?` isn't a gap. Nor is `¿`, or any question mark
+  but `?`.
 - Hidden files and subfolders' files aren't lists. A link that leads out of the folder is unusable.
 - A list with a mistake in any line, such as a missing tab or a third column, is unusable until it's
   mended. Its first mistake is reported.

@@ -22,8 +22,10 @@ while they run. Only an edited list's own pairs are computed again. It runs on L
 ## Word lists
 
 A language is a UTF-8 file `NAME.tsv`. Each line has a meaning, a tab and a word. Synonyms have
-commas between them, or lines of their own. A word that's empty, `?` or `-` is a gap, and a line that
-begins with `#` is a comment.
+commas between them, or lines of their own. A line that begins with `#` is a comment.
+
+A word that's empty, or made only of question marks and dashes (`-`, U+2010 to U+2015, U+2212), is a
+gap, also among synonyms. In `?a` or `-ka` they're letters.
 
 A cell may be quoted, as a spreadsheet does it: apart from white space around it, it opens with `"`,
 closes with another, and has every `"` between them doubled. The outer two are dropped, each doubled

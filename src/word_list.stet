@@ -90,9 +90,14 @@ fn spans_lines(cell: Str) -> Bool {
 
 // Returns none for a gap. If "?" counted as a word, two lists' gaps would be a perfect match.
 fn Vocabulary.parse_word(edit self, spelling: Str) -> Word? {
-  if spelling is "" | "?" | "-" { return none }
+  if spelling.chars.all(is_gap_mark) { return none }
   composed = unicode.nfc(spelling)
   split_letters(composed).map(letter => number_of(edit @letters, letter))
+}
+
+// A question mark or a dash.
+fn is_gap_mark(character: Char) -> Bool {
+  character is '?' | '-' | '\u{2010}'..='\u{2015}' | '\u{2212}'
 }
 
 // A letter is a character with its combining marks. A grapheme won't do, since that can be a whole
