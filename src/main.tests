@@ -326,6 +326,7 @@ test "a spreadsheet's quotes aren't letters, but those of X-SAMPA and ASJP are" 
   with_lists(() => {
     quoted = [
       [`"# from the sheet, 2nd copy"`, `""`].join("\t"),
+      [`"Meaning"`, `"Word"`].join("\t"),
       [`"dog"`, `"köter, hund"`, `""`].join("\t"),
       [`""`, `""`].join("\t"),
       [`"cat"`, ` "k""at""" `].join("\t"),
@@ -359,6 +360,22 @@ test "dashes and question marks aren't a match, or a shared meaning" with scenar
 
     expect neighbors_among(lists, "Compared 1 pair in 1 block, and loaded 2 lists.")
       == ["A 1 B 0.555556 3 0", "B 1 A 0.555556 3 0"]
+  })
+}
+
+test "a header isn't a 20th shared meaning, and a name may begin with =" with scenarios {
+  with_lists(() => {
+    pata = List.filled_by(19, number => "m{number + 1}\tpata\n").join("")
+    write_file("other/=Hoan.tsv", "meaning\tword\n{pata}meaning\tsense\n")
+    write_file("other/B.tsv", "Meaning\tWord\n{pata.replace("pata", "pati")}")
+    write_file("other/C.tsv", "{pata}MEANING\tWORD\t\nmeaning\tsenso\n")
+    expect output("work other") == "Compared 3 pairs in 3 blocks, and loaded 3 lists.\n"
+    expect output("table other") == tabbed([
+      "language =Hoan B C",
+      "=Hoan 0.000000 incomparable 0.010000",
+      "B incomparable 0.000000 incomparable",
+      "C 0.010000 incomparable 0.000000",
+    ])
   })
 }
 
