@@ -23,7 +23,7 @@ pub table Spelling | characters: Str | is_gap: Bool {
 pub type Lines = List<(Meaning, Spelling)>
 
 // How a list was saved. That changes its bytes, and never its distances.
-pub data Style { is_quoted: Bool = false }
+pub data Style { is_quoted: Bool = false, has_header: Bool = false }
 
 // Two drafts are equal just when their bytes are.
 pub data Draft {
@@ -40,6 +40,7 @@ fn Style.line(self, cells: [Str]) -> Text {
 
 pub fn Draft.contents(self) -> Text {
   var text = if @has_mistake { @style.line(["no tab"]) } else { "" }
+  if @style.has_header { text.add(@style.line(["Meaning", "Word"])) }
   if @has_comment { text.add(@style.line(["# checked"])) }
   for (meaning, word) in @lines { text.add(@style.line([meaning.name, word.characters])) }
   text + @style.line(["", ""])  // This blank row shows the style even if there's no other.

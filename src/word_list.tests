@@ -211,6 +211,42 @@ test "quotes never join cells or lines, and don't hide a comma" {
   expect read_back("dog\t\"hund, köter\"") == "dog=hund/köter"
 }
 
+fn in_case(name: Str, capitals: u8) -> Text {
+  var text = ""
+  for at, letter in name.char_list() {
+    text.add(if (capitals >> at) & 1 == 1 { "{letter}".upper_ascii() } else { "{letter}" })
+  }
+
+  text
+}
+
+data Header { meaning_capitals: u8, word_capitals: u8, padding: Padding, is_quoted: Bool }
+
+fn Header.line(self) -> Text {
+  cells = [in_case("meaning", @meaning_capitals), in_case("word", @word_capitals)]
+  cells
+    .map(cell => (if @is_quoted { quoted(cell) } else { copy cell }) + @padding.characters)
+    .join("\t")
+}
+
+test "headers change nothing, in any case and wherever they stand" (lines: List<(Line, Header?)>) {
+  with_headers = lines.map(((line, header)) => "{line.characters}\n{header?.line() else ""}\n")
+  expect read_back(with_headers.join(""))
+    == read_back(lines.map(((line, _)) => "{line.characters}\n").join(""))
+}
+
+test "no other line is taken for a header" {
+  expect read_back("meaning\tsense\nword\tword") == "meaning=sense word=word"
+  expect read_back("word\tmeaning\ngloss\tform") == "word=meaning gloss=form"
+  expect read_back("meaning\tword, sense\nmeanings\tword") == "meaning=word/sense meanings=word"
+  expect read_back("meaning\twords\nmeaning\tword,") == "meaning=words/word"
+  expect read_back("meaning\tword\tnotes") fails Mistake { line_number: 1, kind: :extra_column }
+}
+
+test "a header still counts in the number of a line with a mistake" {
+  expect read_back("meaning\tword\ndog") fails Mistake { line_number: 2, kind: :no_tab }
+}
+
 test "any text is read or refused, without a panic" (meaning: Text, word: Text, rest: List<u8>) {
   _ = read_back(concat(["{meaning}\t{word}\n", rest])) catch Mistake(_) { "" }
 }
