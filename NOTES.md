@@ -7,8 +7,6 @@ SPEC.md leaves these open. Each has the answer that the program gives today.
   the word `"a"`, as the spreadsheet shows it. But saved without quoting, that cell can't be told
   from a quoted `a`, and is read as `a`. It's the one exception to rule 8. The alternative is to
   unquote until nothing changes, which would drop those two letters either way.
-- **May a list have a header row?** Only as a comment. Otherwise two lists with the same header
-  share one more meaning, at a distance of 0. The alternative is to skip an agreed header.
 - **Do invisible characters count?** Yes. A pasted direction mark is a letter, and a byte-order mark
   after the file's start makes another meaning. The alternative is to drop or refuse them.
 
@@ -23,7 +21,7 @@ SPEC.md leaves these open. Each has the answer that the program gives today.
 6. I can kill a worker at any moment. I lose only the block that it was on, and another takes it.
 7. My word lists are never changed.
 8. A list gives the same distances whether or not my spreadsheet quoted its cells.
-9. A gap never counts as a shared meaning.
+9. A gap or a header never counts as a shared meaning.
 
 ## Other rules
 - A pair needs 20 shared meanings, unless a report is given `--min-shared`.

@@ -24,6 +24,9 @@ while they run. Only an edited list's own pairs are computed again. It runs on L
 A language is a UTF-8 file `NAME.tsv`. Each line has a meaning, a tab and a word. Synonyms have
 commas between them, or lines of their own. A line that begins with `#` is a comment.
 
+A line whose two cells are `meaning` and `word`, in any case, is a header, and is skipped wherever it
+stands. No other header is recognized, so make any other a comment, or it will count as a meaning.
+
 A word that's empty, or made only of question marks and dashes (`-`, U+2010 to U+2015, U+2212), is a
 gap, also among synonyms. In `?a` or `-ka` they're letters.
 

@@ -36,7 +36,9 @@ pub fn Vocabulary.parse(edit self, contents: [u8]) -> WordList {
     typed = unquote_cells(text)
     (name, spellings) =
       (split_line(typed) catch kind { fail Mistake { line_number, kind } }) else continue
-    meaning = number_of(edit @meanings, unicode.name_key(name))
+    key = unicode.name_key(name)
+    if is_header(key, spellings) { continue }
+    meaning = number_of(edit @meanings, key)
     for spelling in spellings.split(',') {
       word = @parse_word(unicode.trim(spelling)) else continue
       if edit words.get(meaning) is some(synonyms) {
@@ -78,6 +80,10 @@ fn split_line(text: Str) -> (Str, Str)? {
   // A spreadsheet may add empty cells at the end of a row.
   if spellings.trim_end().has('\t') { fail MistakeKind.extra_column }
   (meaning, spellings)
+}
+
+fn is_header(meaning_key: Str, spellings: Str) -> Bool {
+  meaning_key == "meaning" and unicode.name_key(spellings) == "word"
 }
 
 // What an editor shows as the next line mustn't pass for more of a comment or a word.
