@@ -379,6 +379,27 @@ test "a header isn't a 20th shared meaning, and a name may begin with =" with sc
   })
 }
 
+test "the invisible characters in pasted text don't change a distance" with scenarios {
+  with_lists(() => {
+    pasted = [
+      "dog\thund\u{200e}\n",
+      "\u{feff}# second part\n",
+      "\u{feff}cat\tka\u{ad}t\n",
+      "sun\t\u{200f}?\n",
+      "moon\t\u{202a}\"ma, mu\"\u{202c}\n",
+      "star\ta\u{200c}b\n",
+    ]
+
+    lists: [(Str, Str)] = [
+      ("A", pasted.join("")),
+      ("B", "dog\thund\ncat\tkat\nsun\tsol\nmoon\tmu\nstar\tab\n"),
+    ]
+
+    expect neighbors_among(lists, "Compared 1 pair in 1 block, and loaded 2 lists.")
+      == ["A 1 B 0.125000 4 0", "B 1 A 0.125000 4 0"]
+  })
+}
+
 test "a name can't break the table's columns" with scenarios {
   with_lists(() => {
     write_file("other/a\tb.tsv", "")
