@@ -23,7 +23,7 @@ pub table Spelling | characters: Str | is_gap: Bool {
 pub type Lines = List<(Meaning, Spelling)>
 
 // How a list was saved. That changes its bytes, and never its distances.
-pub data Style { is_quoted: Bool = false, has_header: Bool = false }
+pub data Style { is_quoted: Bool = false, has_header: Bool = false, is_pasted: Bool = false }
 
 // Two drafts are equal just when their bytes are.
 pub data Draft {
@@ -35,7 +35,8 @@ pub data Draft {
 
 fn Style.line(self, cells: [Str]) -> Text {
   quote = if @is_quoted { `"` } else { "" }
-  row(cells.map(cell => "{quote}{cell}{quote}"))
+  (before, after) = if @is_pasted { ("\u{feff}", "\u{200e}") } else { ("", "") }
+  row(cells.map(cell => "{before}{quote}{cell}{quote}{after}"))
 }
 
 pub fn Draft.contents(self) -> Text {

@@ -247,6 +247,43 @@ test "a header still counts in the number of a line with a mistake" {
   expect read_back("meaning\tword\ndog") fails Mistake { line_number: 2, kind: :no_tab }
 }
 
+const invisibles = "\u{ad}\u{61c}\u{200b}\u{200e}\u{200f}\u{202a}\u{202b}\u{202c}\u{202d}\u{202e}"
+  + "\u{2060}\u{2066}\u{2067}\u{2068}\u{2069}\u{feff}"
+
+// Between them, these depend on every step of reading a line.
+const lists_to_paste_into: List<Text> = [
+  "Meaning\tWord\r\n # note\n\t\ndog\t hund , ?–\t\t\r\nma\u{303}o\tma\u{303}o",
+  "\"cat\"\t \"k\"\"at, \"\"\" \t\"\"\n\"\"",
+  "dog\thund\n \tsol",
+  "dog\thu\rnd",
+]
+
+test "an invisible character changes nothing, wherever it is" {
+  list = lists_to_paste_into[each(0..lists_to_paste_into.size)]
+  expected = read_or_mistake(list)
+  for at in 0..=list.size {
+    if not list.is_boundary(at) { continue }
+    for pasted in invisibles.char_list().map(character => "{character}") + [Text(invisibles)] {
+      expect read_or_mistake("{list[..at]}{pasted}{list[at..]}") == expected
+    }
+  }
+}
+
+test "no other character is ignored, not even the joiners" {
+  for code in 0x21..0x1_0000 {
+    character = Char.of(u32(code)) else continue
+    if character.is_space() { continue }
+    expect (read_back("x\ta{character}b") == "x=ab") == invisibles.contains("{character}")
+  }
+}
+
+test "bytes on both sides of an invisible character don't join up into a letter" {
+  expect read_back(concat(["dog\tk", [0xc3], "\u{200e}", [0xb6]])) fails Mistake {
+    line_number: 1,
+    kind: :not_utf8,
+  }
+}
+
 test "any text is read or refused, without a panic" (meaning: Text, word: Text, rest: List<u8>) {
   _ = read_back(concat(["{meaning}\t{word}\n", rest])) catch Mistake(_) { "" }
 }
