@@ -1,14 +1,10 @@
 # Notes
 
 ## Open questions
-SPEC.md leaves these open. Each has the answer that the program gives today.
-
 - **What if a word begins and ends with a `"` of its own?** A cell is unquoted once, so `"""a"""` is
   the word `"a"`, as the spreadsheet shows it. But saved without quoting, that cell can't be told
   from a quoted `a`, and is read as `a`. It's the one exception to rule 8. The alternative is to
   unquote until nothing changes, which would drop those two letters either way.
-- **Do invisible characters count?** Yes. A pasted direction mark is a letter, and a byte-order mark
-  after the file's start makes another meaning. The alternative is to drop or refuse them.
 
 ## Rules that must always hold
 1. A pair of languages never has two current results, whichever way round I name it.

@@ -35,6 +35,10 @@ closes with another, and has every `"` between them doubled. The outer two are d
 one is made single, and the line is read as if it were written that way. Any other `"` is a letter,
 as in X-SAMPA `"hUnt` and ASJP `k"at"`. Quotes never join cells or lines.
 
+Before all else, these invisible characters are ignored anywhere in a line: U+00AD, U+061C, U+200B,
+U+200E, U+200F, U+202A to U+202E, U+2060, U+2066 to U+2069 and U+FEFF. The zero-width joiner and
+non-joiner are kept, as part of the letter before them.
+
 A distance runs from 0 to 1. It's the share of the longer word's letters that have to change,
 averaged over the meanings that both lists have. A pair that shares fewer than 20 is `incomparable`.
 `--min-shared N` changes that for one report, with nothing to compute again.

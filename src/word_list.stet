@@ -30,10 +30,10 @@ pub fn Vocabulary.new() -> Vocabulary { Vocabulary {} }
 
 pub fn Vocabulary.parse(edit self, contents: [u8]) -> WordList {
   var words = Map<Meaning, Synonyms>(), line_number = 0
-  for line in (contents.strip_prefix("\u{feff}") else contents).split('\n') {
+  for line in contents.split('\n') {
     line_number += 1
     text = line.utf8() else fail Mistake { line_number, kind: :not_utf8 }
-    typed = unquote_cells(text)
+    typed = unquote_cells(without_invisibles(text))
     (name, spellings) =
       (split_line(typed) catch kind { fail Mistake { line_number, kind } }) else continue
     key = unicode.name_key(name)
@@ -50,6 +50,19 @@ pub fn Vocabulary.parse(edit self, contents: [u8]) -> WordList {
   }
 
   WordList { words }
+}
+
+fn without_invisibles(line: Str) -> Text {
+  if line.is_ascii() { return line }
+  unicode.split_where(line, is_invisible).join("")
+}
+
+// The soft hyphen, zero-width space, word joiner, byte-order mark and controls of text's direction.
+// The zero-width joiner and non-joiner aren't among them, since some scripts spell with those.
+fn is_invisible(character: Char) -> Bool {
+  character is '\u{ad}' | '\u{200b}' | '\u{2060}' | '\u{feff}'
+    or character is '\u{61c}' | '\u{200e}' | '\u{200f}'
+    or character is '\u{202a}'..='\u{202e}' | '\u{2066}'..='\u{2069}'
 }
 
 // The line is cut into cells first, so quotes never join two.
