@@ -49,5 +49,7 @@
   turns out to be unusable or gone. An edit doesn't change that plan until the next round.
 - A worker waits for blocks that others hold, even if the holder is suspended, and says so after 5 s.
 - A worker that's asked to stop has 30 s to finish its block, and a second Ctrl-C ends it at once.
+- A worker whose output can't be written still finishes and saves what's outstanding. Then it says
+  what failed and exits with 2, even if it's watching. A closed pipe ends it quietly, with 141.
 - A watching worker also looks at the lists once a minute, in case it wasn't told of a change.
   It carries on if the whole folder is replaced, but exits with 2 if there's none when it looks.

@@ -58,7 +58,7 @@ Names are printed as they are, even with `=` first, as in `=Hoan`. A spreadsheet
 as a formula, so import the tables' names as text.
 
 The exit code is 1 if a list is unusable, in which case the rest of the job is still done, and 2 if
-the command couldn't do its job.
+the command couldn't do its job or write its output.
 
 ## How workers share
 

@@ -76,6 +76,7 @@ fn keep_working(edit worker: Worker, folder: Path) -> u8 {
   var watch = ListWatch.start(folder)
   var exit_code = work_once(edit worker)
   while not tasks.is_canceled() {
+    flush_output()
     known_problems = worker.problems()
     watch.wait()
     worker.catch_up()
@@ -99,8 +100,16 @@ fn report_problems(problems: [Text]) -> u8 {
   if problems.is_empty() { 0 } else { 1 }
 }
 
-fn run(command: Command) -> u8 {
-  match command {
+// Fails if anything that was printed couldn't be written. `Console.print` itself never says. A
+// reader that has left, as `head` does, isn't an error, and SIGPIPE ends the program quietly.
+fn flush_output() {
+  io.with_stdout(_ => {}) catch io.Error { reason: :closed, .. } {}
+}
+
+fn run() -> u8 {
+  // If `read` printed the help, it would end the program before the output was checked.
+  command_line = cli.read<Options>("everypair", prints_help: false) catch e { return cli.report(e) }
+  match command_line.command {
     :work(folder, options) => work(folder.path(), options)
     :table(folder, options) =>
       print_report(folder.path(), options.min_shared, reports.distance_table)
@@ -114,6 +123,11 @@ fn run(command: Command) -> u8 {
 }
 
 fn main() -> u8 {
-  options = cli.read<Options>("everypair") catch e { return cli.report(e) }
-  run(options.command) catch e { io.report(2, "everypair: {e}") }
+  {
+    exit_code = run()
+    flush_output()
+    exit_code
+  } catch e {
+    io.report(2, "everypair: {e}")
+  }
 }
