@@ -257,6 +257,29 @@ test "results that an earlier version measured another way are neither used nor 
   })
 }
 
+// A block that was saved by a version that took – for a word, and so found a distance of 0.5.
+const method_2_block =
+  "d927832b8110236282257fc0904142414183ba42257fc090828ab72ce01a20a1070282d02520841f"
+    + "f64a9829ff3dc8031fee3a2185fbc0d54382d02520841f12873c9762353cfc1f9cd6ee94f83f988c"
+
+test "no report shows a distance from an earlier way of reading the lists" with scenarios {
+  with_lists(() => {
+    write_file("other/A.tsv", "dog\thund\ncat\t–")
+    write_file("other/B.tsv", "dog\tperro\ncat\t–")
+    saved = codec.from_hex(method_2_block) else panic("it's hex")
+    write_file("other/.everypair/block-1b.v2", saved)
+    expect output("table other --min-shared 1")
+      == tabbed(["language A B", "A 0.000000 outstanding", "B outstanding 0.000000"])
+    expect output("neighbors other --min-shared 1")
+      == tabbed(["language rank neighbor distance shared outstanding", "A     1", "B     1"])
+
+    expect output("work other") == "Compared 1 pair in 1 block, and loaded 2 lists.\n"
+    expect output("table other --min-shared 1")
+      == tabbed(["language A B", "A 0.000000 1.000000", "B 1.000000 0.000000"])
+    expect read_file_bytes("other/.everypair/block-1b.v2") == saved
+  })
+}
+
 test "a folder that's missing is an error" with scenarios {
   with_lists(() => {
     expect run_command("work typo")
