@@ -1,6 +1,7 @@
 import system { FakeDisk }
 import ./edit_distance { Ruler }
 import ./edition { Edition }
+import ./fingerprints { SampleSet }
 import ./pairs { Pair }
 import ./word_list { Vocabulary }
 
@@ -61,4 +62,18 @@ test "a file that's cut short or has a changed byte gives no results" {
     changed[at] ^= 1
     expect decode(changed) is none
   }
+}
+
+// Never change a row, since users have results that were saved under its method. If the test below
+// fails, raise `method`, and add a row for the new one.
+table recorded_fingerprints(saved_by: Int) -> Str {
+  2    => "08723ca3656cbd96 c93bc2fa523a7fdd b6925a68ded3c929 d2d2e9a6e69a7491"
+  else => "none yet"
+}
+
+test "lists are read and scored as they were when this method's results were saved" {
+  run_as_written()
+  set_time_limit(120s)
+  expect SampleSet.all.map(samples => samples.fingerprint()).join(" ")
+    == recorded_fingerprints(method)
 }

@@ -1,3 +1,5 @@
+import ./texts { all_texts }
+
 // Writes a list back as text, such as "dog=hund/köter", with a dot between letters if asked.
 fn read_back(contents: [u8], between_letters: Str = "") -> Text {
   var vocabulary = Vocabulary.new()
@@ -186,12 +188,6 @@ test "a list is read the same whichever of its cells are quoted" (rows: List<[Sh
 
 test "so is a row with any number of cells" (row: List<SheetCell>) {
   expect_quoting_to_change_nothing([row])
-}
-
-// Returns every text that's made of at most `most` of the parts.
-fn all_texts(parts: [Str], most: Int) -> List<Text> {
-  if most == 0 { return [""] }
-  [Text("")] + all_texts(parts, most - 1).flat_map(rest => parts.map(first => "{first}{rest}"))
 }
 
 test "a quote is a letter in any cell that quoting couldn't have made" {
