@@ -18,6 +18,7 @@
 7. My word lists are never changed.
 8. A list gives the same distances whether or not my spreadsheet quoted its cells.
 9. A gap or a header never counts as a shared meaning.
+10. No report shows a distance that an earlier way of reading my lists gave.
 
 ## Other rules
 - A pair needs 20 shared meanings, unless a report is given `--min-shared`.
@@ -42,8 +43,8 @@
   row with empty cells.
 - In a report, a byte of a file's name that isn't UTF-8 is printed as a private-use character.
 - The table's diagonal is always 0.
-- A version of the program that measures differently computes every pair again. It leaves the
-  earlier version's results in `.everypair`, unused.
+- A version of the program that reads or measures differently computes every pair again. It leaves
+  the earlier version's results in `.everypair`, unused.
 - A damaged block of results gets a warning, and its pairs are outstanding again.
 - A worker works out which lists each block needs at the start of a round, and again if one of those
   turns out to be unusable or gone. An edit doesn't change that plan until the next round.

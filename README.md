@@ -65,7 +65,8 @@ the command couldn't do its job or write its output.
 There's no server. The pairs are divided into 136 blocks, and a worker claims one with a kernel lock,
 which ends when the worker does. It prefers blocks whose lists it has already loaded. Each result is
 tagged with hashes of the two lists that were compared, and is current only while both still match.
-Results are kept in `FOLDER/.everypair`, which you can delete while no worker is running.
+Results are kept in `FOLDER/.everypair`, which you can delete while no worker is running. A
+version that reads or measures lists differently ignores earlier results, and computes them again.
 
 Workers run at the lowest priority. Ctrl-C lets one save the block that it's on, and killing one
 loses only that block. On the machine it was written on, one worker compares 500 lists of 200
@@ -108,11 +109,21 @@ Proved:
 Only tested:
 - All four reports and the number of pairs compared, against a model of the whole program, through
   edits, undone edits, renames, removals and lists with mistakes.
+- That quoting, headers and invisible characters don't change how a list is read, and which words
+  are gaps.
+- That every command exits with 2 if its output is lost, and that a worker keeps its results.
 - That workers who run at once compute no pair twice, and that one with an old revision doesn't
   replace another's results from the new one, even if the edit kept the file's size and time.
 - An edit, a kill or a request to stop at every file operation of a run, workers that race an edit
   and a kill, power cuts and failing disks, all in simulation. test/crowd.sh also suspends and kills
   real workers on 500 lists.
+- That results from another way of reading or scoring are never shown. That depends on raising
+  `method` in src/store.stet, and a test fails if the scores of its sample lists change while
+  `method` doesn't. The samples, in src/fingerprints.tests, have nearly every Unicode character,
+  short mixes of punctuation, likely gaps and headers, and long words and lists. The test can't see
+  a change that alters none of their scores, such as a new gap or header that's a word they lack, or
+  a rule for longer lines or lists than theirs. Nor can it see a change to a file's bytes before
+  they're parsed, or tell that the recorded fingerprint was overwritten to make it pass.
 
 Checked by the compiler: reading the folder for a report writes no file.
 

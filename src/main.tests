@@ -228,7 +228,7 @@ test "a list whose lines end in CR alone isn't taken for one long comment" with 
 test "a damaged block is computed again" with scenarios {
   with_lists(() => {
     _ = output("work lists")
-    write_file("lists/.everypair/block-47.v2", "noise")
+    write_file("lists/.everypair/block-47.v3", "noise")
     run = run_command("work lists")
     expect run.stdout == "Compared 2 pairs in 1 block, and loaded 3 lists.\n"
     expect run.stderr.contains("is damaged") and run.exit_code == 0

@@ -13,8 +13,8 @@ import ./results { Results }
 
 // A revision only covers a list's bytes, so raise this whenever the same two files would get
 // another score. Each method has its own files, so that old and new workers don't undo each other's
-// work.
-const method = 2
+// work. A test in store.tests notices most such changes, and README.md says which it can't.
+const method = 3
 
 pub type Store { folder: Path }
 
