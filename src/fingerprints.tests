@@ -68,13 +68,15 @@ fn Recorder.add_characters(edit self) {
   // If any two characters are taken for the same, there are fewer meanings or fewer words.
   var vocabulary = Vocabulary.new()
   meanings = Edition.parse(list, edit vocabulary).list.words
-  words = Set.of(meanings.map((_, synonyms) => copy synonyms[0]))
+  words = Set.of(meanings.values().flat_map(synonyms => copy synonyms[..]))
   @hash.add("{meanings.size} {words.size}\n")
 }
 
 // Every short mix of the characters that give a line its shape.
 fn Recorder.add_lines(edit self) {
-  for text in all_texts([`"`, "\t", "\n", "\r", " ", "#", ",", "?", "a"], 5) {
+  shapes = all_texts([`"`, "\t", "\n", "\r", " ", "#", ",", "?", "a"], 5)
+  quotings = all_texts([`"`, "a"], 9) + all_texts([`"`, "a", "\u{a0}", "\u{200e}"], 6)
+  for text in shapes + quotings {
     @add(text, "a\taa")
     @add("a\t{text}\nb\tb", "a\taa\nb\tab")
     @add("{text}a\ta", "a\taa\n{text}a\taaa")

@@ -64,11 +64,11 @@ test "a file that's cut short or has a changed byte gives no results" {
   }
 }
 
-// Never change a row, since users have results that were saved under its method. If the test below
-// fails, raise `method`, and add a row for the new one.
+// Never change a fingerprint here, since users have results that were saved under its method. If
+// the test below finds another, raise `method`, and add a row for the new one.
 table recorded_fingerprints(saved_by: Int) -> Str {
-  2    => "08723ca3656cbd96 c93bc2fa523a7fdd b6925a68ded3c929 d2d2e9a6e69a7491"
-  3    => "e5ccb983fe369e2d e7ad9f534c8dd6d6 08857d7f7d113eb0 d2d2e9a6e69a7491"
+  2    => "61253c90cdcec2ab 502a757ef04f7df7 b6925a68ded3c929 d2d2e9a6e69a7491"
+  3    => "8e58ad4a270daca0 6a21469cd91ff013 08857d7f7d113eb0 d2d2e9a6e69a7491"
   else => "none yet"
 }
 
