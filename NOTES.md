@@ -1,10 +1,7 @@
 # Notes
 
 ## Open questions
-- **What if a word begins and ends with a `"` of its own?** A cell is unquoted once, so `"""a"""` is
-  the word `"a"`, as the spreadsheet shows it. But saved without quoting, that cell can't be told
-  from a quoted `a`, and is read as `a`. It's the one exception to rule 8. The alternative is to
-  unquote until nothing changes, which would drop those two letters either way.
+None.
 
 ## Rules that must always hold
 1. A pair of languages never has two current results, whichever way round I name it.
@@ -12,18 +9,29 @@
    worker was still computing when I saved.
 3. A pair with too few shared meanings is marked incomparable. It never gets a distance, and never
    counts as a neighbor.
-4. No two workers hold the same block, and a current result isn't computed again.
+4. No two workers hold the same block, and a current result isn't computed again, except to give it a
+   correction that it lacks.
 5. A worker takes a block whose lists it has already loaded before one that makes it load more.
 6. I can kill a worker at any moment. I lose only the block that it was on, and another takes it.
 7. My word lists are never changed.
-8. A list gives the same distances whether or not my spreadsheet quoted its cells.
+8. A list gives the same distances whether or not my spreadsheet quoted its cells. The one exception
+   is a word that begins and ends with a `"` of its own. A cell is unquoted once, so `"""a"""` is the
+   word `"a"`, but saved without quoting, that word is read as `a`.
 9. A gap or a header never counts as a shared meaning.
 10. No report shows a distance that an earlier way of reading my lists gave.
+11. A corrected distance is the plain distance over the chance level, both from the two lists as they
+    are now. No report gives one kind of distance in place of the other.
+12. No worker, plain or corrected, loses a current correction or computes one again.
+13. A pair with no chance level, or one of 0, never gets a corrected distance or counts as a corrected
+    neighbor.
 
 ## Other rules
 - A pair needs 20 shared meanings, unless a report is given `--min-shared`.
 - Each edit distance is divided by the longer word's length, and these are averaged over the shared
-  meanings. Of synonyms, the closest count. There's no correction for chance resemblance.
+  meanings. Of synonyms, the closest count.
+- Only `work --corrected` computes corrections. A plain worker that redoes a pair leaves it with none.
+- In a corrected report, a current result with no correction is outstanding, as `uncorrected`, however
+  few meanings it shares. A stale one is `stale`, whether or not it had a correction.
 - A letter is a character with its combining marks. So `ã` is one, and `tʰ` is two. The conjunct
   `स्त्री` is three, and a Korean syllable is one.
 - An edit is any change to a file's bytes, even in a comment. Saving the same bytes isn't one.
@@ -50,6 +58,7 @@
   turns out to be unusable or gone. An edit doesn't change that plan until the next round.
 - A worker waits for blocks that others hold, even if the holder is suspended, and says so after 5 s.
 - A worker that's asked to stop has 30 s to finish its block, and a second Ctrl-C ends it at once.
+  A corrected worker finishes only the pair in hand, and saves all that it has finished.
 - A worker whose output can't be written still finishes and saves what's outstanding. Then it says
   what failed and exits with 2, even if it's watching. A closed pipe ends it quietly, with 141.
 - A watching worker also looks at the lists once a minute, in case it wasn't told of a change.
