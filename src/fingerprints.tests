@@ -39,8 +39,8 @@ fn Recorder.add(edit self, first: Str, second: Str) {
     return
   }
 
-  found = score.compare(edit @ruler, ours.list, theirs.list)
-  match found.verdict(1) {
+  found = score.compare(edit @ruler, ours.list, theirs.list, :plain)
+  match (found.verdict(:plain, 1) else panic("it was just computed")) {
     :distance(distance) => @hash.add("{found.shared} {distance}\n")
     :incomparable => @hash.add("{found.shared}\n")
   }

@@ -90,7 +90,7 @@ pub fn Results.compute(edit self, edit ruler: Ruler, pair: Pair, first: Edition,
   @by_pair[pair] = Tagged {
     first: first.revision,
     second: second.revision,
-    score: score.compare(edit ruler, first.list, second.list),
+    score: score.compare(edit ruler, first.list, second.list, :plain),
   }
 }
 

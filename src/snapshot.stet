@@ -117,7 +117,7 @@ fn cell_of(pair: Pair, results: Results, revisions: Revisions, min_shared: MinSh
   claim if result is :measured(distance, shared) {
     results.standing(pair, revisions) is :current(score)
       and shared == score.shared
-      and score.verdict(min_shared) == :distance(distance)
+      and score.verdict(:plain, min_shared) == some(:distance(distance))
   }
 
   claim if result is :outstanding(reason) {
@@ -135,7 +135,8 @@ fn cell_of(pair: Pair, results: Results, revisions: Revisions, min_shared: MinSh
   match results.standing(pair, revisions) {
     :new => :outstanding(:new)
     :stale => :outstanding(:stale)
-    :current(score) => match score.verdict(min_shared) {
+    :current(score) => match (score.verdict(:plain, min_shared)
+        else panic("every score is plain")) {
       :distance(distance) => :measured(distance, score.shared)
       :incomparable => :incomparable
     }
