@@ -9,7 +9,7 @@ import tasks
 import unix { ProcessControl }
 import ./neighbors
 import ./reports
-import ./score { MinShared }
+import ./score { Measure, MinShared }
 import ./snapshot { Snapshot }
 import ./watch { ListWatch }
 import ./worker { Worker }
@@ -32,8 +32,9 @@ type Command =
   | status(folder: cli.File, ReportOptions)  // count the pairs that are done and outstanding
 
 data WorkOptions {
-  watch: Bool,    // keep running, and redo a list's pairs whenever it's saved
-  verbose: Bool,  // print a line for each block
+  watch: Bool,      // keep running, and redo a list's pairs whenever it's saved
+  verbose: Bool,    // print a line for each block
+  corrected: Bool,  // also correct each distance for chance resemblance, which is far slower
 }
 
 data ReportOptions {
@@ -50,6 +51,10 @@ WorkOptions is cli.Cli { watch as "-w --watch", verbose as "-v --verbose" }
 ReportOptions is cli.Cli { min_shared as "--min-shared N" }
 NeighborOptions is cli.Cli { count as "-n --count N", min_shared as "--min-shared N" }
 
+fn measure_of(corrected: Bool) -> Measure {
+  if corrected { :corrected } else { :plain }
+}
+
 fn work(folder: Path, options: WorkOptions) -> u8 {
   // Workers are for spare time, so they give way to anything else that the user runs.
   if ProcessControl.nice(lowest_priority) is :failed(reason) {
@@ -57,7 +62,7 @@ fn work(folder: Path, options: WorkOptions) -> u8 {
   }
 
   (exit_code, received) = sockets.until_signal([:int, :term, :hup], grace, () => {
-    var worker = Worker.new(folder, options.verbose)
+    var worker = Worker.new(folder, measure_of(options.corrected), options.verbose)
     if options.watch { keep_working(edit worker, folder) } else { work_once(edit worker) }
   })
 

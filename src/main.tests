@@ -54,6 +54,23 @@ test "a worker redoes only what a change affects" with scenarios {
   })
 }
 
+test "a corrected worker redoes plain results, and no worker redoes a corrected one"
+    with scenarios {
+  with_lists(() => {
+    everything = "Compared 6 pairs in 4 blocks, and loaded 4 lists.\n"
+    if each(false, true) { expect output("work lists") == everything }
+    expect output("work lists --corrected") == everything
+    expect output("work lists") == nothing_to_do
+    expect output("work lists --corrected") == nothing_to_do
+
+    // Two of Swedish's pairs share their blocks with Danish's, which keep their corrections.
+    write_file("lists/Swedish.tsv", "dog\thund")
+    swedish = "Compared 3 pairs in 3 blocks, and loaded 4 lists.\n"
+    expect output("work lists") == swedish
+    expect output("work lists --corrected") == swedish
+  })
+}
+
 test "a verbose worker says what it loaded and reused" with scenarios {
   with_lists(() => {
     remove_file("lists/Swedish.tsv")

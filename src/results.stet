@@ -7,7 +7,7 @@ import bytes { Bytes }
 import ./edit_distance { Ruler }
 import ./edition { Edition, Revision }
 import ./pairs { Pair }
-import ./score { Score }
+import ./score { Measure, Score }
 
 // The revision that each language's list is at now.
 pub type Revisions = Map<Text, Revision>
@@ -42,12 +42,24 @@ pub fn Results.is_current(self, pair: Pair, revisions: Revisions) -> Bool {
   @standing(pair, revisions) is :current(_)
 }
 
-// Returns those of the pairs that need computing.
-pub fn Results.outstanding(self, among: [Pair], revisions: Revisions) -> List<Pair> {
-  claim every pair in result { among.has(pair) and not @is_current(pair, revisions) }
-  claim every pair in among { @is_current(pair, revisions) or result.has(pair) }
+// A corrected result serves both measures.
+pub fn Results.is_done(self, pair: Pair, revisions: Revisions, measure: Measure) -> Bool {
+  claim if measure is :plain { result == @is_current(pair, revisions) }
 
-  among.filter(pair => not @is_current(pair, revisions))
+  @standing(pair, revisions) is :current(saved) and saved.has(measure)
+}
+
+// Returns those of the pairs that need computing.
+pub fn Results.outstanding(
+  self,
+  among: [Pair],
+  revisions: Revisions,
+  measure: Measure,
+) -> List<Pair> {
+  claim every pair in result { among.has(pair) and not @is_done(pair, revisions, measure) }
+  claim every pair in among { @is_done(pair, revisions, measure) or result.has(pair) }
+
+  among.filter(pair => not @is_done(pair, revisions, measure))
 }
 
 // Returns the languages that some result has at another revision. Either that result is stale, or
@@ -71,7 +83,14 @@ pub fn Results.disputed(self, believed: Revisions) -> Set<Text> {
 }
 
 // Compares the lists of the pair's first and second languages, and replaces the pair's result.
-pub fn Results.compute(edit self, edit ruler: Ruler, pair: Pair, first: Edition, second: Edition) {
+pub fn Results.compute(
+  edit self,
+  edit ruler: Ruler,
+  pair: Pair,
+  first: Edition,
+  second: Edition,
+  measure: Measure,
+) {
   // The lists may have been edited while this ran. Whatever they're at by then, the result is
   // current only if it's the revisions that were compared.
   claim every now: Revisions {
@@ -80,7 +99,9 @@ pub fn Results.compute(edit self, edit ruler: Ruler, pair: Pair, first: Edition,
   }
 
   claim every now: Revisions {
-    if @standing(pair, now) is :current(saved) { saved.is_of(first.list, second.list) }
+    if @standing(pair, now) is :current(saved) {
+      saved.is_of(first.list, second.list) and saved.has(:corrected) == (measure is :corrected)
+    }
   }
 
   claim every other: Pair {
@@ -90,7 +111,7 @@ pub fn Results.compute(edit self, edit ruler: Ruler, pair: Pair, first: Edition,
   @by_pair[pair] = Tagged {
     first: first.revision,
     second: second.revision,
-    score: score.compare(edit ruler, first.list, second.list, :plain),
+    score: score.compare(edit ruler, first.list, second.list, measure),
   }
 }
 

@@ -6,10 +6,16 @@ fn revisions_of(lists: [(Str, Str)]) -> Revisions {
   Map.of(lists, ((name, text)) => (Text(name), Revision.of(text)))
 }
 
-fn Results.compute_texts(edit self, pair: Pair, first: Str, second: Str) {
+fn Results.compute_texts(
+  edit self,
+  pair: Pair,
+  first: Str,
+  second: Str,
+  measure: Measure = :plain,
+) {
   var vocabulary = Vocabulary.new(), ruler = Ruler.new()
   editions = [first, second].map(text => Edition.parse(text, edit vocabulary))
-  @compute(edit ruler, pair, editions[0], editions[1])
+  @compute(edit ruler, pair, editions[0], editions[1], measure)
 }
 
 const hund = "dog\thund"
@@ -28,9 +34,19 @@ test "an edit leaves only its own pairs outstanding, and undoing it brings them 
   results = three_results()
   all = [pair_of("a", "b"), pair_of("a", "c"), pair_of("b", "c")]
   edited = revisions_of([("a", hund), ("b", "dog\thont"), ("c", koira)])
-  expect results.outstanding(all, edited) == [all[0], all[2]]
+  expect results.outstanding(all, edited, :plain) == [all[0], all[2]]
   expect results.standing(all[0], edited) is :stale
-  expect results.outstanding(all, revisions_of([("a", hund), ("b", hond), ("c", koira)])) == []
+  expect results.outstanding(all, revisions_of([("a", hund), ("b", hond), ("c", koira)]), :plain)
+    == []
+}
+
+test "a corrected result does for a plain one, but not the other way round" {
+  var results = three_results()
+  all = [pair_of("a", "b"), pair_of("a", "c"), pair_of("b", "c")]
+  results.compute_texts(all[0], hund, hond, :corrected)
+  now = revisions_of([("a", hund), ("b", hond), ("c", koira)])
+  expect results.outstanding(all, now, :plain) == []
+  expect results.outstanding(all, now, :corrected) == [all[1], all[2]]
 }
 
 test "only a list that's at another revision is disputed" {

@@ -19,7 +19,13 @@ fn one_result() -> Results {
   var vocabulary = Vocabulary.new(), ruler = Ruler.new(), results = Results.new()
   first = Edition.parse("dog\thund", edit vocabulary)
   second = Edition.parse("dog\thond", edit vocabulary)
-  results.compute(edit ruler, Pair.of("Danish", "Dutch") else panic("two names"), first, second)
+  results.compute(
+    edit ruler,
+    Pair.of("Danish", "Dutch") else panic("two names"),
+    first,
+    second,
+    :plain,
+  )
   results
 }
 

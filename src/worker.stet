@@ -7,6 +7,7 @@ import ./edit_distance { Ruler }
 import ./pairs { Block, Pair }
 import ./results { Results }
 import ./schedule { Job }
+import ./score { Measure }
 import ./shelf { Shelf }
 import ./store { LockedBlock, Store }
 
@@ -20,14 +21,21 @@ pub type Worker {
   shelf: Shelf,
   store: Store,
   ruler: Ruler,
+  measure: Measure,
   is_verbose: Bool,
   tally: Tally = Tally {},
 }
 
 pub data Tally { pairs: Int = 0, blocks: Int = 0, loads: Int = 0 }
 
-pub fn Worker.new(folder: Path, is_verbose: Bool) -> Worker {
-  Worker { shelf: Shelf.new(folder), store: Store.new(folder), ruler: Ruler.new(), is_verbose }
+pub fn Worker.new(folder: Path, measure: Measure, is_verbose: Bool) -> Worker {
+  Worker {
+    shelf: Shelf.new(folder),
+    store: Store.new(folder),
+    ruler: Ruler.new(),
+    measure,
+    is_verbose,
+  }
 }
 
 // Returns once every pair of usable lists is current. So it outwaits the other workers, and takes
@@ -66,7 +74,7 @@ fn Worker.plan(edit self) -> List<Job> {
   for block in Block.all() {
     pairs = block.pairs(usable)
     if pairs.is_empty() { continue }
-    outstanding = @store.read(block).outstanding(pairs, revisions)
+    outstanding = @store.read(block).outstanding(pairs, revisions, @measure)
     if not outstanding.is_empty() {
       jobs.push(Job { block, languages: languages_in(outstanding) })
     }
@@ -132,27 +140,28 @@ fn Worker.try_block(edit self, block: Block) -> Bool {
       and any Store.try_lock(_, asked) returned lock { asked == block and lock is not none }
   }
 
-  // It computes only this block's pairs that weren't current, each from its own two lists.
-  claim before Results.compute(_, _, pair, _, _) {
+  // It computes only this block's pairs that weren't done, each from its own two lists.
+  claim before Results.compute(_, _, pair, _, _, measure) {
     pair.block() == block
+      and measure == old @measure
       and any Store.read(_, _) returned saved {
-        last Shelf.revisions(_) returned revisions and not saved.is_current(pair, revisions)
+        last Shelf.revisions(_) returned revisions and not saved.is_done(pair, revisions, measure)
       }
   }
 
-  claim before Results.compute(_, _, pair, first, second) {
+  claim before Results.compute(_, _, pair, first, second, _) {
     (any Shelf.edition(_, name) returned found { name == pair.first and identical(found, first) })
       and any Shelf.edition(_, name) returned found {
         name == pair.second and identical(found, second)
       }
   }
 
-  // What it saves has every result that was current, unchanged.
+  // What it saves has every result that was current, unchanged unless it had to be corrected.
   claim before LockedBlock.save(_, saving) {
     last Store.read(_, _) returned saved
       and last Shelf.revisions(_) returned revisions
       and every pair: Pair {
-        if saved.is_current(pair, revisions) {
+        if saved.is_done(pair, revisions, old @measure) {
           saving.standing(pair, revisions) == saved.standing(pair, revisions)
         }
       }
@@ -174,7 +183,7 @@ fn Worker.try_block(edit self, block: Block) -> Bool {
   // that edit would then look stale.
   @shelf.recheck(results.disputed(@shelf.revisions()))
   revisions = @shelf.revisions()
-  outstanding = results.outstanding(block.pairs(revisions.keys()), revisions)
+  outstanding = results.outstanding(block.pairs(revisions.keys()), revisions, @measure)
 
   needed = languages_in(outstanding)
   loads = @load(needed)
@@ -183,7 +192,7 @@ fn Worker.try_block(edit self, block: Block) -> Bool {
   spec as_read = results
   for pair in outstanding {
     invariant every other: Pair {
-      if as_read.is_current(other, revisions) {
+      if as_read.is_done(other, revisions, @measure) {
         results.standing(other, revisions) == as_read.standing(other, revisions)
       }
     }
@@ -191,7 +200,7 @@ fn Worker.try_block(edit self, block: Block) -> Bool {
     // A list that didn't load is unusable, and the shelf has recorded why.
     first = @shelf.edition(pair.first) else continue
     second = @shelf.edition(pair.second) else continue
-    results.compute(edit @ruler, pair, first, second)
+    results.compute(edit @ruler, pair, first, second, @measure)
     computed += 1
   }
 
