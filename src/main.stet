@@ -28,7 +28,8 @@ type Command =
   | work(folder: cli.File, WorkOptions)  // compute outstanding pairs, beside any other workers
   | table(folder: cli.File, ReportOptions)  // print the distance between every two languages
   | neighbors(folder: cli.File, NeighborOptions)  // print each language's nearest neighbors
-  | outstanding(folder: cli.File)  // print the pairs that have no current result
+  // print the pairs that have no current result
+  | outstanding(folder: cli.File, OutstandingOptions)
   | status(folder: cli.File, ReportOptions)  // count the pairs that are done and outstanding
 
 data WorkOptions {
@@ -39,17 +40,24 @@ data WorkOptions {
 
 data ReportOptions {
   min_shared: MinShared = default_min_shared,  // a pair that shares fewer meanings is incomparable
+  corrected: Bool,  // go by the distances that are corrected for chance resemblance
 }
 
 data NeighborOptions {
-  count: neighbors.Count = 3,                  // how many neighbors to list, apart from ties
+  count: neighbors.Count = 3,  // how many neighbors to list, apart from ties
   min_shared: MinShared = default_min_shared,  // a pair that shares fewer meanings is incomparable
+  corrected: Bool,  // go by the distances that are corrected for chance resemblance
+}
+
+data OutstandingOptions {
+  corrected: Bool,  // also print the pairs whose current result has no correction
 }
 
 Options is cli.Cli { command as "COMMAND" }
 WorkOptions is cli.Cli { watch as "-w --watch", verbose as "-v --verbose" }
 ReportOptions is cli.Cli { min_shared as "--min-shared N" }
 NeighborOptions is cli.Cli { count as "-n --count N", min_shared as "--min-shared N" }
+OutstandingOptions is cli.Cli
 
 fn measure_of(corrected: Bool) -> Measure {
   if corrected { :corrected } else { :plain }
@@ -93,8 +101,13 @@ fn keep_working(edit worker: Worker, folder: Path) -> u8 {
   exit_code
 }
 
-fn print_report(folder: Path, min_shared: MinShared, write: fn(Snapshot) -> Text) -> u8 {
-  snapshot = Snapshot.read(folder, min_shared)
+fn print_report(
+  folder: Path,
+  corrected: Bool,
+  min_shared: MinShared,
+  write: fn(Snapshot) -> Text,
+) -> u8 {
+  snapshot = Snapshot.read(folder, measure_of(corrected), min_shared)
   io.with_stdout(print => print(write(snapshot)))
   report_problems(snapshot.problems)
 }
@@ -117,13 +130,17 @@ fn run() -> u8 {
   match command_line.command {
     :work(folder, options) => work(folder.path(), options)
     :table(folder, options) =>
-      print_report(folder.path(), options.min_shared, reports.distance_table)
-    :neighbors(folder, options) => print_report(folder.path(), options.min_shared, snapshot => {
-      reports.nearest_neighbors(snapshot, options.count)
-    })
-    :outstanding(folder) =>
-      print_report(folder.path(), default_min_shared, reports.outstanding_pairs)
-    :status(folder, options) => print_report(folder.path(), options.min_shared, reports.status)
+      print_report(folder.path(), options.corrected, options.min_shared, reports.distance_table)
+    :neighbors(folder, options) => print_report(
+      folder.path(),
+      options.corrected,
+      options.min_shared,
+      snapshot => { reports.nearest_neighbors(snapshot, options.count) },
+    )
+    :outstanding(folder, options) =>
+      print_report(folder.path(), options.corrected, default_min_shared, reports.outstanding_pairs)
+    :status(folder, options) =>
+      print_report(folder.path(), options.corrected, options.min_shared, reports.status)
   }
 }
 

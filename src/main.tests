@@ -543,6 +543,96 @@ test "the status counts each pair once" with scenarios {
   })
 }
 
+test "reports go by the measure that's asked for, whichever workers have run" with scenarios {
+  with_lists(() => {
+    write_file("other/A.tsv", "dog\tpata\nsun\ttaka\neye\tkapa\n")
+    write_file("other/B.tsv", "dog\tpfot, hund\nsun\ttag\neye\tkopf\nmoon\tmond\n")
+    write_file("other/C.tsv", "dog\tkaka\nsun\ttata\neye\tpapa\n")
+    expect output("work other") == "Compared 3 pairs in 3 blocks, and loaded 3 lists.\n"
+
+    write_file("other/D.tsv", "dog\ttaka\nsun\tpata\neye\t?\n")
+    write_file("other/E.tsv", "eye\tkop\nmoon\tmaan\n")
+    expect output("outstanding other --corrected") == tabbed([
+      "first second reason claimed",
+      "A B uncorrected no",
+      "A C uncorrected no",
+      "A D new no",
+      "A E new no",
+      "B C uncorrected no",
+      "B D new no",
+      "B E new no",
+      "C D new no",
+      "C E new no",
+      "D E new no",
+    ])
+
+    expect output("work other --corrected")
+      == "Compared 10 pairs in 10 blocks, and loaded 5 lists.\n"
+    expect output("table other --corrected --min-shared 1") == tabbed([
+      "language A B C D E",
+      "A 0.000000 0.636364 1.000000 incomparable incomparable",
+      "B 0.636364 0.000000 0.900000 1.400000 0.571429",
+      "C 1.000000 0.900000 0.000000 0.666667 incomparable",
+      "D incomparable 1.400000 0.666667 0.000000 incomparable",
+      "E incomparable 0.571429 incomparable incomparable 0.000000",
+    ])
+
+    expect output("table other --min-shared 1") == tabbed([
+      "language A B C D E",
+      "A 0.000000 0.583333 0.333333 0.500000 0.500000",
+      "B 0.583333 0.000000 0.750000 0.875000 0.500000",
+      "C 0.333333 0.750000 0.000000 0.250000 0.750000",
+      "D 0.500000 0.875000 0.250000 0.000000 incomparable",
+      "E 0.500000 0.500000 0.750000 incomparable 0.000000",
+    ])
+
+    write_file("other/E.tsv", "eye\tkop\nmoon\tmand\n")
+    expect output("work other") == "Compared 4 pairs in 4 blocks, and loaded 5 lists.\n"
+    expect output("neighbors other --corrected -n 1 --min-shared 3") == tabbed([
+      "language rank neighbor distance shared outstanding",
+      "A 1 B 0.636364 3 1",
+      "B 1 A 0.636364 3 1",
+      "C 1 B 0.900000 3 1",
+      "D     1",
+      "E     4",
+    ])
+
+    expect output("work other --corrected") == "Compared 4 pairs in 4 blocks, and loaded 5 lists.\n"
+  })
+}
+
+test "a pair with no correction is outstanding, however few meanings it shares" with scenarios {
+  with_lists(() => {
+    write_file("other/A.tsv", "dog\thund")
+    write_file("other/B.tsv", each("dog\thond", "sun\tzon"))
+    _ = output("work other")
+    expect output("table other --corrected")
+      == tabbed(["language A B", "A 0.000000 outstanding", "B outstanding 0.000000"])
+    expect output("status other --corrected").contains("outstanding      1")
+    _ = output("work other --corrected")
+    expect output("status other --corrected").contains("incomparable     1")
+  })
+}
+
+// A block that was saved by the last version that had no corrections.
+const uncorrected_block =
+  "83f3643c8110236282257fc0904142414183ba42257fc090828ab72ce01a5dfe060282d02520841f"
+    + "e1eb400a6c0cce2a1f54371c1d48307e9282d02520841f916e5ed98c7995a71ff7eab6ca11577fdd"
+
+test "results from before there were corrections stay current, as plain ones" with scenarios {
+  with_lists(() => {
+    write_file("other/A.tsv", "dog\thund\nsun\tsol")
+    write_file("other/B.tsv", "dog\thond\nsun\tzon")
+    saved = codec.from_hex(uncorrected_block) else panic("it's hex")
+    write_file("other/.everypair/block-1b.v3", saved)
+    expect output("work other") == nothing_to_do
+    expect output("table other --min-shared 1")
+      == tabbed(["language A B", "A 0.000000 0.458333", "B 0.458333 0.000000"])
+    expect output("outstanding other --corrected")
+      == tabbed(["first second reason claimed", "A B uncorrected no"])
+  })
+}
+
 test "blocks that others hold are reported, and waited for" with scenarios {
   with_lists(() => {
     worker = main_host().run_function(() => {

@@ -1,13 +1,13 @@
 // What's known about every pair, for the lists as they were when a report read them.
 import ./pairs { Block, Pair }
 import ./results { Results, Revisions }
-import ./score { Distance, MinShared }
+import ./score { Distance, Measure, MinShared }
 import ./shelf { Shelf }
 import ./store { Store }
 
 pub type Cell = measured(Distance, shared: Size) | incomparable | outstanding(Reason)
 
-pub type Reason = new | stale | unusable
+pub type Reason = new | stale | unusable | uncorrected
 
 pub type Snapshot {
   pub readonly languages: List<Text>,
@@ -20,7 +20,7 @@ pub type Snapshot {
   claim @rows.size == @languages.size and every at, row in @rows { row.size == at }
 
 // Takes no lock and writes nothing, so it can run beside workers.
-pub fn Snapshot.read(folder: Path, min_shared: MinShared) -> Snapshot {
+pub fn Snapshot.read(folder: Path, measure: Measure, min_shared: MinShared) -> Snapshot {
   claim never uses files except [files.read]
 
   // Each pair's cell comes from its own block's results, and the lists as they were read.
@@ -31,7 +31,7 @@ pub fn Snapshot.read(folder: Path, min_shared: MinShared) -> Snapshot {
         any Store.read(_, block) returned saved {
           block == pair.block()
             and last Shelf.revisions(_) returned now
-            and result.cell(one, other) == cell_of(pair, saved, now, min_shared)
+            and result.cell(one, other) == cell_of(pair, saved, now, measure, min_shared)
         }
       }
     }
@@ -72,7 +72,7 @@ pub fn Snapshot.read(folder: Path, min_shared: MinShared) -> Snapshot {
         any Store.read(_, from) returned saved {
           from == pair.block()
             and rows[positions[pair.second]][positions[pair.first]]
-              == cell_of(pair, saved, revisions, min_shared)
+              == cell_of(pair, saved, revisions, measure, min_shared)
         }
       }
     }
@@ -87,7 +87,7 @@ pub fn Snapshot.read(folder: Path, min_shared: MinShared) -> Snapshot {
         if languages.has(other.first) and languages.has(other.second) {
           rows[positions[other.second]][positions[other.first]]
             == if pairs[..filled].has(other) {
-              cell_of(other, results, revisions, min_shared)
+              cell_of(other, results, revisions, measure, min_shared)
             } else {
               earlier[positions[other.second]][positions[other.first]]
             }
@@ -95,7 +95,7 @@ pub fn Snapshot.read(folder: Path, min_shared: MinShared) -> Snapshot {
       }
 
       rows[positions[pair.second]][positions[pair.first]] =
-        cell_of(pair, results, revisions, min_shared)
+        cell_of(pair, results, revisions, measure, min_shared)
     }
   }
 
@@ -107,22 +107,33 @@ pub fn Snapshot.read(folder: Path, min_shared: MinShared) -> Snapshot {
   }
 }
 
-fn cell_of(pair: Pair, results: Results, revisions: Revisions, min_shared: MinShared) -> Cell {
-  claim (result is :outstanding(_)) == not results.is_current(pair, revisions)
+fn cell_of(
+  pair: Pair,
+  results: Results,
+  revisions: Revisions,
+  measure: Measure,
+  min_shared: MinShared,
+) -> Cell {
+  claim (result is :outstanding(_)) == not results.is_done(pair, revisions, measure)
   claim if results.standing(pair, revisions) is :current(score) {
-    (result is :incomparable) == (score.shared < min_shared)
+    (result is :incomparable) == (score.verdict(measure, min_shared) is some(:incomparable))
+      and if measure is :plain { (result is :incomparable) == (score.shared < min_shared) }
   }
 
   // The distance and the count are the saved ones.
   claim if result is :measured(distance, shared) {
     results.standing(pair, revisions) is :current(score)
       and shared == score.shared
-      and score.verdict(:plain, min_shared) == some(:distance(distance))
+      and score.verdict(measure, min_shared) == some(:distance(distance))
   }
 
   claim if result is :outstanding(reason) {
     if revisions.has(pair.first) and revisions.has(pair.second) {
-      reason == if results.standing(pair, revisions) is :new { Reason.new } else { Reason.stale }
+      match results.standing(pair, revisions) {
+        :new => reason is :new
+        :stale => reason is :stale
+        :current(_) => reason is :uncorrected
+      }
     } else {
       reason is :unusable
     }
@@ -135,10 +146,10 @@ fn cell_of(pair: Pair, results: Results, revisions: Revisions, min_shared: MinSh
   match results.standing(pair, revisions) {
     :new => :outstanding(:new)
     :stale => :outstanding(:stale)
-    :current(score) => match (score.verdict(:plain, min_shared)
-        else panic("every score is plain")) {
-      :distance(distance) => :measured(distance, score.shared)
-      :incomparable => :incomparable
+    :current(score) => match score.verdict(measure, min_shared) {
+      some(:distance(distance)) => :measured(distance, score.shared)
+      some(:incomparable) => :incomparable
+      none => :outstanding(:uncorrected)
     }
   }
 }
