@@ -17,8 +17,12 @@ import ./worker { Worker }
 const default_min_shared = 20
 const lowest_priority = 19
 
-// How long a worker that's asked to stop may take over its last block.
-const grace = 30s
+// How long a worker that's asked to stop may take. One corrected pair of very long lists could
+// outlast any limit, and the rest of its block would be lost with it.
+table grace(measure: Measure) -> Duration {
+  :plain     => 30s
+  :corrected => forever
+}
 
 // Compares every pair of word lists in a folder. Each list is a file NAME.tsv, whose lines have a
 // meaning, a tab and a word.
@@ -69,8 +73,9 @@ fn work(folder: Path, options: WorkOptions) -> u8 {
     Log.line("everypair: couldn't lower this worker's priority: {reason}")
   }
 
-  (exit_code, received) = sockets.until_signal([:int, :term, :hup], grace, () => {
-    var worker = Worker.new(folder, measure_of(options.corrected), options.verbose)
+  measure = measure_of(options.corrected)
+  (exit_code, received) = sockets.until_signal([:int, :term, :hup], grace(measure), () => {
+    var worker = Worker.new(folder, measure, options.verbose)
     if options.watch { keep_working(edit worker, folder) } else { work_once(edit worker) }
   })
 

@@ -896,6 +896,48 @@ test "a worker that's stuck ends 30 s after it's asked to, or at a second Ctrl-C
   })
 }
 
+// Computing takes no time here, so test/corrected.sh is what stops a worker between two pairs.
+test "whenever a corrected worker is asked to stop, it saves what it has finished" with scenarios {
+  run_as_written()
+  with_lists(() => {
+    _ = output("work lists")
+    plain = table_now()
+    worker = start_command("work lists --corrected")
+    (exit_code, unclaimed) = interrupted(
+      () => worker.wait_for_exit(1m),
+      _ => {
+        worker.signal(:term)
+        output("outstanding lists --corrected").lines().count(line => line.ends_with("\tno"))
+      },
+    ) else return
+
+    expect exit_code == 143 and worker.stderr() == ""
+    expect table_now() == plain
+    left = pairs_compared(output("work lists --corrected"))
+    expect left >= unclaimed and pairs_compared(worker.stdout()) == 6 - left
+  })
+}
+
+test "a corrected worker may take over 30 s to stop, unless there's a second Ctrl-C"
+    with scenarios {
+  with_lists(() => {
+    set_disk_fault(:slow(1m))
+    worker = start_command("work lists --corrected")
+    expect becomes_true(2h, () => read_file("lists/.everypair/locks") is not none)
+    worker.signal(:int)
+    expect worker.wait_for_exit(1m) is none
+    if each(false, true) {
+      worker.signal(:int)
+      expect worker.wait_for_exit(100ms) == 130
+    } else {
+      expect worker.wait_for_exit(2h) == 130
+      expect worker.stderr() == "" and worker.stdout().contains(" in 1 block,")
+      set_disk_fault(:ok)
+      expect pairs_compared(worker.stdout()) + pairs_compared(output("work lists --corrected")) == 6
+    }
+  })
+}
+
 test "a watching worker redoes an edited list's pairs, and loads only that list" with scenarios {
   with_lists(() => {
     worker = start_command("work lists --watch")

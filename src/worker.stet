@@ -17,6 +17,9 @@ const lock_poll = 50ms
 // If none has after this many, look for edits, in case a holder has been suspended.
 const polls_between_rounds = 100
 
+// Three are enough today, and test/corrected.sh fails if there are too few.
+const turns_for_a_signal = 8
+
 pub type Worker {
   shelf: Shelf,
   store: Store,
@@ -38,12 +41,12 @@ pub fn Worker.new(folder: Path, measure: Measure, is_verbose: Bool) -> Worker {
   }
 }
 
-// Returns once every pair of usable lists is current. So it outwaits the other workers, and takes
-// over from any that's killed. If it's canceled, it saves the block in hand and takes no more.
+// Returns once every pair of usable lists is done. So it outwaits the other workers, and takes over
+// from any that's killed. If it's canceled, it saves the block in hand and takes no more.
 pub fn Worker.catch_up(edit self) {
   var has_said_why = false
   while tasks.yield_now() {
-    jobs = tasks.uncanceled(forever, () => @plan())
+    jobs = despite_cancel(() => @plan())
     if jobs.is_empty() { return }
     held_by_others = @work_through(jobs)
     if held_by_others.size < jobs.size or @wait_for_release(held_by_others) {
@@ -126,13 +129,14 @@ fn Worker.work_through(edit self, take jobs: List<Job>) -> List<Block> {
     if not jobs.all(job => job.languages.all(language => usable.has(language))) { break }
     at = schedule.choose(jobs, @shelf.loaded()) else break
     block = jobs.remove(at).block
-    if not tasks.uncanceled(forever, () => @try_block(block)) { held_by_others.push(block) }
+    if not @try_block(block) { held_by_others.push(block) }
   }
 
   held_by_others
 }
 
-// Returns false if another worker holds the block.
+// Returns false if another worker holds the block. If it's canceled, a plain worker finishes the
+// block, and a corrected one only the pair in hand.
 fn Worker.try_block(edit self, block: Block) -> Bool {
   // It reads the block's results only once it holds the lock.
   claim before Store.read(_, wanted) {
@@ -172,21 +176,17 @@ fn Worker.try_block(edit self, block: Block) -> Bool {
     after Results.compute returned _ { LockedBlock.save returned _ }
   }
 
-  locked = @store.try_lock(block) else return false
+  locked = despite_cancel(() => @store.try_lock(block)) else return false
 
   // The plan is old by now. Looking again under the lock means that this worker neither repeats
   // the last holder's work nor replaces it with results from older lists.
-  @shelf.refresh(block)
-  var results = @store.read(block)
-
-  // A refresh misses an edit that keeps a file's size and time. Another worker's results from after
-  // that edit would then look stale.
-  @shelf.recheck(results.disputed(@shelf.revisions()))
+  var results = despite_cancel(() => @store.read(block))
+  despite_cancel(() => @look_again(block, results))
   revisions = @shelf.revisions()
   outstanding = results.outstanding(block.pairs(revisions.keys()), revisions, @measure)
 
   needed = languages_in(outstanding)
-  loads = @load(needed)
+  loads = despite_cancel(() => @load(needed))
 
   var computed = 0
   spec as_read = results
@@ -197,6 +197,8 @@ fn Worker.try_block(edit self, block: Block) -> Bool {
       }
     }
 
+    if @measure is :corrected and is_asked_to_stop() { break }
+
     // A list that didn't load is unusable, and the shelf has recorded why.
     first = @shelf.edition(pair.first) else continue
     second = @shelf.edition(pair.second) else continue
@@ -206,7 +208,7 @@ fn Worker.try_block(edit self, block: Block) -> Bool {
 
   if computed == 0 { return true }
   results.keep_only(Set.of(@shelf.languages()))
-  locked.save(results)
+  despite_cancel(() => locked.save(results))
 
   @tally.pairs += computed
   @tally.blocks += 1
@@ -217,6 +219,25 @@ fn Worker.try_block(edit self, block: Block) -> Bool {
 
   true
 }
+
+// Catches up with any edit that decides which of these results are current.
+fn Worker.look_again(edit self, block: Block, results: Results) {
+  @shelf.refresh(block)
+
+  // A refresh misses an edit that keeps a file's size and time. Another worker's results from after
+  // that edit would then look stale.
+  @shelf.recheck(results.disputed(@shelf.revisions()))
+}
+
+// A signal that came during a long computation takes a few turns of the scheduler to cancel this
+// task. With one `yield_now` between pairs, each turn would cost a whole pair.
+fn is_asked_to_stop() -> Bool {
+  for _ in 0..turns_for_a_signal { _ = tasks.sleep(0s) }
+  tasks.is_canceled()
+}
+
+// Once a task is canceled, its file operations fail unless they're in here.
+fn despite_cancel<R, E>(step: fn() -> R fails E) -> R { tasks.uncanceled(forever, step) }
 
 // Returns how many of these lists weren't loaded already.
 fn Worker.load(edit self, languages: [Text]) -> Int {
