@@ -43,7 +43,8 @@ None.
   mended. Its first mistake is reported.
 - Lines end in LF or CR LF. Any other line break, such as a CR alone, is a mistake if more of its
   cell follows.
-- Undoing an edit makes the old results current again, unless a worker has replaced them.
+- Undoing an edit makes the old results current again, unless a worker has replaced them. A
+  worker that hasn't yet saved its block keeps a correction that the undo made current.
 - Renaming a list makes it a new language. A removed language leaves the reports at once, and its
   results leave the disk when their blocks are next saved.
 - Distances are rounded to six places, and an exact half goes to the even digit. Neighbors that tie

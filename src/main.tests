@@ -807,6 +807,56 @@ test "a worker that has an old revision doesn't replace another's results from t
   })
 }
 
+fn without_correction() -> Set<Text> {
+  rows = output("outstanding lists --corrected").lines()[1..].map(row => row.words().list())
+  Set.of(rows.map(cells => "{cells[0]} {cells[1]}"))
+}
+
+test "an undo at any moment of a worker's run never costs a correction that it made current"
+    with scenarios {
+  run_as_written()
+  set_time_limit(120s)
+  with_lists(() => {
+    write_file("lists/Dutch.tsv", corrected)
+    _ = output("work lists --corrected")
+    expected = output("table lists --corrected --min-shared 1")
+    write_file("lists/Dutch.tsv", corrected.replace("hund", "hond"))
+    is_plain = each(true, false)
+    (summary, replaced) = interrupted(
+      () => output(if is_plain { "work lists" } else { "work lists --corrected" }),
+      _ => {
+        correct_dutch(keeps_time: true)
+        without_correction()
+      },
+    ) else return
+
+    // It may have had a block of two pairs in hand.
+    expect pairs_compared(summary) <= 2 * replaced.size + 2
+    if is_plain { expect replaced.has_all(without_correction()) }
+    expect pairs_compared(output("work lists --corrected")) <= replaced.size
+    expect output("table lists --corrected --min-shared 1") == expected
+  })
+}
+
+test "nor does putting back a list that was moved away" with scenarios {
+  run_as_written()
+  with_lists(() => {
+    _ = output("work lists --corrected")
+    swedish = read_file("lists/Swedish.tsv") else panic("it's there")
+    remove_file("lists/Swedish.tsv")
+    write_file("lists/Danish.tsv", "dog\thund")  // Its pairs share their blocks with Swedish's.
+    (_, dropped) = interrupted(
+      () => output("work lists"),
+      _ => {
+        write_file("lists/Swedish.tsv", swedish)
+        without_correction()
+      },
+    ) else return
+
+    expect dropped.has_all(without_correction())
+  })
+}
+
 test "workers race an edit, and any of them may be killed" with scenarios {
   with_lists(() => {
     _ = output("work lists")

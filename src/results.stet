@@ -128,6 +128,54 @@ pub fn Results.keep_only(edit self, languages: Set<Text>) {
   @by_pair.retain((pair, _) => languages.has(pair.first) and languages.has(pair.second))
 }
 
+pub fn Results.is_empty(self) -> Bool { @by_pair.is_empty() }
+
+// Returns the corrected results that undoing an edit or a removal could make current again.
+pub fn Results.stale_corrections(self, revisions: Revisions) -> Results {
+  claim every pair: Pair {
+    if @by_pair.get(pair) is some(tagged)
+        and tagged.score.has(:corrected)
+        and not @is_current(pair, revisions) {
+      result.by_pair.get(pair) == tagged
+    } else {
+      not result.by_pair.has(pair)
+    }
+  }
+
+  var stale = Results.new()
+  for pair, tagged in @by_pair {
+    if tagged.score.has(:corrected) and not @is_current(pair, revisions) {
+      stale.by_pair[pair] = tagged
+    }
+  }
+
+  stale
+}
+
+// Puts back those of the earlier results that are current. Returns whether that changed anything.
+pub fn Results.restore(edit self, earlier: Results, revisions: Revisions) -> Bool {
+  claim every pair: Pair {
+    @by_pair.get(pair)
+      == if earlier.is_current(pair, revisions) {
+        earlier.by_pair.get(pair)
+      } else {
+        (old @by_pair).get(pair)
+      }
+  }
+
+  claim result or identical(self, old self)
+
+  var has_changed = false
+  for pair, tagged in earlier.by_pair {
+    if earlier.is_current(pair, revisions) and @by_pair.get(pair) != tagged {
+      @by_pair[pair] = tagged
+      has_changed = true
+    }
+  }
+
+  has_changed
+}
+
 pub proof fn an_edit_makes_exactly_its_own_pairs_stale(
   results: Results,
   pair: Pair,

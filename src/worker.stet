@@ -182,12 +182,15 @@ fn Worker.try_block(edit self, block: Block) -> Bool {
   // the last holder's work nor replaces it with results from older lists.
   var results = despite_cancel(() => @store.read(block))
   despite_cancel(() => @look_again(block, results))
-  revisions = @shelf.revisions()
-  outstanding = results.outstanding(block.pairs(revisions.keys()), revisions, @measure)
+  seen = @shelf.revisions()
+  outstanding = results.outstanding(block.pairs(seen.keys()), seen, @measure)
 
   needed = languages_in(outstanding)
   loads = despite_cancel(() => @load(needed))
 
+  // Loading reads a list again, and may find that its edit has just been undone.
+  revisions = @shelf.revisions()
+  displaced = results.stale_corrections(revisions)
   var computed = 0
   spec as_read = results
   for pair in outstanding {
@@ -198,6 +201,7 @@ fn Worker.try_block(edit self, block: Block) -> Bool {
     }
 
     if @measure is :corrected and is_asked_to_stop() { break }
+    if results.is_done(pair, revisions, @measure) { continue }
 
     // A list that didn't load is unusable, and the shelf has recorded why.
     first = @shelf.edition(pair.first) else continue
@@ -208,7 +212,7 @@ fn Worker.try_block(edit self, block: Block) -> Bool {
 
   if computed == 0 { return true }
   results.keep_only(Set.of(@shelf.languages()))
-  despite_cancel(() => locked.save(results))
+  despite_cancel(() => @save(locked, block, results, displaced))
 
   @tally.pairs += computed
   @tally.blocks += 1
@@ -218,6 +222,32 @@ fn Worker.try_block(edit self, block: Block) -> Bool {
   }
 
   true
+}
+
+// An undo may have made some of the displaced corrections current again, even during the save
+// itself. So this looks for one on both sides of it.
+fn Worker.save(
+  edit self,
+  locked: LockedBlock,
+  block: Block,
+  take results: Results,
+  displaced: Results,
+) {
+  _ = @restore_undone(block, edit results, displaced)
+  locked.save(results)
+  if @restore_undone(block, edit results, displaced) { locked.save(results) }
+}
+
+// Returns whether it put any back.
+fn Worker.restore_undone(
+  edit self,
+  block: Block,
+  edit results: Results,
+  displaced: Results,
+) -> Bool {
+  if displaced.is_empty() { return false }
+  @look_again(block, displaced)
+  results.restore(displaced, @shelf.revisions())
 }
 
 // Catches up with any edit that decides which of these results are current.
