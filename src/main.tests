@@ -1131,6 +1131,7 @@ type Step =
   | rename(from: Language, to: Language)
   | undo  // Puts back the file that was changed last, and then the one before.
   | work
+  | work_corrected
 
 // The folder of lists on the simulated disk, and the model's picture of it.
 type Folder { model: Model, history: List<(Language, Draft?)> = [] }
@@ -1170,12 +1171,19 @@ fn Folder.take_step(edit self, step: Step) {
       @change(to, draft)
     }
     :undo => if @history.pop() is some((language, draft)) { @put(language, draft) }
-    :work => {
-      run = run_command("work lists")
-      expect run == @report(run.stdout)
-      expect pairs_compared(run.stdout) == @model.work()
-    }
+    :work => @work(is_corrected: false)
+    :work_corrected => @work(is_corrected: true)
   }
+}
+
+fn lists_by(is_corrected: Bool) -> Text {
+  if is_corrected { "lists --corrected" } else { "lists" }
+}
+
+fn Folder.work(edit self, is_corrected: Bool) {
+  run = run_command("work {lists_by(is_corrected)}")
+  expect run == @report(run.stdout)
+  expect pairs_compared(run.stdout) == @model.work(is_corrected)
 }
 
 // Returns how a command should end if it prints this.
@@ -1184,13 +1192,14 @@ fn Folder.report(self, stdout: Text) -> CommandResult {
   CommandResult { exit_code: Int(stderr != ""), stdout, stderr }
 }
 
-fn Folder.expect_same_reports(self, count: Int, min_shared: Int) {
+fn Folder.expect_same_reports(self, count: Int, min_shared: Int, is_corrected: Bool) {
+  lists = lists_by(is_corrected)
   minimum = "--min-shared {min_shared}"
-  expect run_command("table lists {minimum}") == @report(@model.table(min_shared))
-  expect run_command("neighbors lists -n {count} {minimum}")
-    == @report(@model.neighbors(count, min_shared))
-  expect run_command("outstanding lists") == @report(@model.outstanding())
-  expect run_command("status lists {minimum}") == @report(@model.status(min_shared))
+  expect run_command("table {lists} {minimum}") == @report(@model.table(min_shared, is_corrected))
+  expect run_command("neighbors {lists} -n {count} {minimum}")
+    == @report(@model.neighbors(count, min_shared, is_corrected))
+  expect run_command("outstanding {lists}") == @report(@model.outstanding(is_corrected))
+  expect run_command("status {lists} {minimum}") == @report(@model.status(min_shared, is_corrected))
   for language in Language.all {
     expect read_file(list_file(language)) == @model.draft(language)?.contents()
   }
@@ -1214,7 +1223,9 @@ fn expect_same_as_model(
 
     for step in [Step.work] + steps {
       folder.take_step(step)
-      folder.expect_same_reports(count, min_shared)
+      for is_corrected in [false, true] {
+        folder.expect_same_reports(count, min_shared, is_corrected)
+      }
     }
   })
 }
@@ -1251,8 +1262,10 @@ test "so they do when a change is undone, whether or not a worker ran in between
     :rename(:german, :dutch),
   )
 
-  meanwhile: List<Step> = each([], [:work], [:toggle_comment(:swedish), :work])
-  expect_same_as_model(first_lists, [change] + meanwhile + [:undo, :undo, :undo, :work], 1, 2)
+  meanwhile: List<Step> = each([], [:work], [:work_corrected], [:toggle_comment(:swedish), :work])
+  correcting: List<Step> = each([], [:work_corrected])
+  steps = correcting + [change] + meanwhile + [:undo, :undo, :undo, :work] + correcting
+  expect_same_as_model(first_lists, steps, 1, 2)
 }
 
 test "so they do when a list with a mistake has no other to be compared with" with scenarios {

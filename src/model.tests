@@ -51,6 +51,7 @@ pub fn Draft.contents(self) -> Text {
 pub type Model {
   drafts: Map<Language, Draft> = Map(),
   compared: Map<(Language, Language), (Draft, Draft)> = Map(),
+  was_corrected: Map<(Language, Language), Bool> = Map(),
 }
 
 type Cell = measured(millionths: Int, shared: Int) | incomparable | outstanding(Text)
@@ -77,11 +78,14 @@ fn block_of(pair: (Language, Language)) -> List<Int> {
 }
 
 // Returns how many pairs it compared.
-pub fn Model.work(edit self) -> Int {
-  due = @pairs()
-    .filter(((first, second)) => @cell(first, second, 1) is :outstanding("new" | "stale"))
+pub fn Model.work(edit self, corrected: Bool) -> Int {
+  due = @pairs().filter(
+    ((first, second)) => @cell(first, second, 1, corrected)
+      is :outstanding("new" | "stale" | "uncorrected")
+  )
   for (first, second) in due {
     @compared[(first, second)] = (@drafts[first], @drafts[second])
+    @was_corrected[(first, second)] = corrected
   }
 
   // A removed language's results go when their blocks are saved.
@@ -99,51 +103,63 @@ fn edits(from: [u8], to: [u8]) -> Int {
   min(skipped, edits(from[1..], to[1..]) + Int(from[0] != to[0]))
 }
 
-// Returns a distance for each meaning that both have.
-fn word_distances(first: Lines, second: Lines) -> List<F64> {
+// Returns the distance between the closest synonyms, or none if either list has no word.
+fn closest(first: Lines, one: Meaning, second: Lines, other: Meaning) -> F64? {
   // A generated list can repeat a line hundreds of times, and `edits` is slow.
-  (ours, theirs) = (Set.of(first).keys(), Set.of(second).keys())
-  Meaning.all.filter_map(meaning => {
-    var closest: F64? = none
-    for (our_meaning, our) in ours {
-      for (their_meaning, their) in theirs {
-        if our_meaning != meaning or their_meaning != meaning { continue }
-        if our.is_gap or their.is_gap { continue }
-        (from, to) = (our.characters, their.characters)
-        share = F64(edits(from, to)) / F64(max(from.size, to.size))
-        closest = min(share, closest else 1.0)
-      }
+  ours = Spelling.all.filter(word => not word.is_gap and first.has((one, word)))
+  theirs = Spelling.all.filter(word => not word.is_gap and second.has((other, word)))
+  var least: F64? = none
+  for our in ours {
+    for their in theirs {
+      (from, to) = (our.characters, their.characters)
+      least = min(F64(edits(from, to)) / F64(max(from.size, to.size)), least else 1.0)
     }
+  }
 
-    closest
-  })
+  least
 }
 
-fn Model.cell(self, one: Language, other: Language, min_shared: Int) -> Cell {
+fn chance_level(first: Lines, second: Lines) -> F64? {
+  shared = Meaning.all.filter(meaning => closest(first, meaning, second, meaning) is not none)
+  distances = shared.flat_map(one => {
+    shared.filter(other => other != one).filter_map(other => closest(first, one, second, other))
+  })
+
+  if distances.is_empty() { none } else { distances.sum() / F64(distances.size) }
+}
+
+fn Model.cell(self, one: Language, other: Language, min_shared: Int, corrected: Bool) -> Cell {
   pair = if Int(one) < Int(other) { (one, other) } else { (other, one) }
   (first, second) = (@drafts[pair.0], @drafts[pair.1])
   if first.has_mistake or second.has_mistake { return :outstanding("unusable") }
   if not @compared.has(pair) { return :outstanding("new") }
   if @compared[pair] != (first, second) { return :outstanding("stale") }
+  if corrected and not @was_corrected[pair] { return :outstanding("uncorrected") }
 
-  distances = word_distances(first.lines, second.lines)
+  distances = Meaning.all.filter_map(it => closest(first.lines, it, second.lines, it))
   if distances.size < min_shared { return :incomparable }
-  mean = distances.sum() / F64(distances.size)
-  :measured((mean * 1e6).round().to_int() else panic("it's at most 1"), distances.size)
+  var distance = distances.sum() / F64(distances.size)
+  if corrected {
+    chance = chance_level(first.lines, second.lines) else return :incomparable
+    if chance == 0.0 { return :incomparable }
+    distance /= chance
+  }
+
+  :measured((distance * 1e6).round().to_int() else panic("it's finite"), distances.size)
 }
 
 fn shown(millionths: Int) -> Text { (F64(millionths) / 1e6).to_fixed(6) }
 
 fn row(cells: [Text]) -> Text { cells.join("\t") + "\n" }
 
-pub fn Model.table(self, min_shared: Int) -> Text {
+pub fn Model.table(self, min_shared: Int, corrected: Bool) -> Text {
   var report = row(["language"] + @languages().map(language => Text(language.title)))
   for one in @languages() {
     report.add(
       row(
         [Text(one.title)] + @languages().map(other => {
           if one == other { return shown(0) }
-          match @cell(one, other, min_shared) {
+          match @cell(one, other, min_shared, corrected) {
             :measured(millionths, _) => shown(millionths)
             :incomparable => "incomparable"
             :outstanding(_) => "outstanding"
@@ -157,11 +173,11 @@ pub fn Model.table(self, min_shared: Int) -> Text {
 }
 
 // A neighbor's rank is one more than the number of languages that are nearer.
-pub fn Model.neighbors(self, count: Int, min_shared: Int) -> Text {
+pub fn Model.neighbors(self, count: Int, min_shared: Int, corrected: Bool) -> Text {
   var report = "language\trank\tneighbor\tdistance\tshared\toutstanding\n"
   for one in @languages() {
     others = @languages().filter(other => other != one)
-    cells = others.map(other => @cell(one, other, min_shared))
+    cells = others.map(other => @cell(one, other, min_shared, corrected))
     outstanding = "{cells.count(cell => cell is :outstanding(_))}"
     if not cells.any(cell => cell is :measured(_, _)) {
       report.add(row([one.title, "", "", "", "", outstanding]))
@@ -187,10 +203,10 @@ pub fn Model.neighbors(self, count: Int, min_shared: Int) -> Text {
   report
 }
 
-pub fn Model.outstanding(self) -> Text {
+pub fn Model.outstanding(self, corrected: Bool) -> Text {
   var report = "first\tsecond\treason\tclaimed\n"
   for (first, second) in @pairs() {
-    if @cell(first, second, 1) is :outstanding(reason) {
+    if @cell(first, second, 1, corrected) is :outstanding(reason) {
       report.add(row([first.title, second.title, reason, "no"]))
     }
   }
@@ -198,8 +214,8 @@ pub fn Model.outstanding(self) -> Text {
   report
 }
 
-pub fn Model.status(self, min_shared: Int) -> Text {
-  cells = @pairs().map(((first, second)) => @cell(first, second, min_shared))
+pub fn Model.status(self, min_shared: Int, corrected: Bool) -> Text {
+  cells = @pairs().map(((first, second)) => @cell(first, second, min_shared, corrected))
   """
     languages          {@drafts.size}
     pairs              {cells.size}
