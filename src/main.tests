@@ -702,6 +702,28 @@ test "workers that run at once share the pairs, and compute none twice" with sce
   })
 }
 
+fn both_tables() -> Text {
+  table_now() + output("table lists --corrected --min-shared 1")
+}
+
+fn expect_tables_of_a_fresh_start() {
+  tables = both_tables()
+  main_host().run_function(() => io.remove_tree("lists/.everypair"))
+  _ = output("work lists --corrected")
+  expect tables == both_tables()
+}
+
+test "plain and corrected workers that run at once correct each pair just once" with scenarios {
+  with_lists(() => {
+    counts = simulate(only: [], () => tasks.map_index(4, number => {
+      pairs_compared(output("work {lists_by(is_corrected: number % 2 == 0)}"))
+    }))
+
+    expect counts[0] + counts[2] == 6 and counts[1] + counts[3] <= 6
+    expect_tables_of_a_fresh_start()
+  })
+}
+
 const most_file_operations = 150
 
 // Runs the test once for each file operation that `run` makes, and calls `interrupt` while its
@@ -821,9 +843,9 @@ test "an undo at any moment of a worker's run never costs a correction that it m
     _ = output("work lists --corrected")
     expected = output("table lists --corrected --min-shared 1")
     write_file("lists/Dutch.tsv", corrected.replace("hund", "hond"))
-    is_plain = each(true, false)
+    is_corrected = each(false, true)
     (summary, replaced) = interrupted(
-      () => output(if is_plain { "work lists" } else { "work lists --corrected" }),
+      () => output("work {lists_by(is_corrected)}"),
       _ => {
         correct_dutch(keeps_time: true)
         without_correction()
@@ -832,7 +854,7 @@ test "an undo at any moment of a worker's run never costs a correction that it m
 
     // It may have had a block of two pairs in hand.
     expect pairs_compared(summary) <= 2 * replaced.size + 2
-    if is_plain { expect replaced.has_all(without_correction()) }
+    if not is_corrected { expect replaced.has_all(without_correction()) }
     expect pairs_compared(output("work lists --corrected")) <= replaced.size
     expect output("table lists --corrected --min-shared 1") == expected
   })
@@ -892,6 +914,20 @@ test "a kill, a power cut or a failing disk loses no saved result and harms no l
     expect pairs_compared(output("work lists")) <= 3
     expect table_now() == corrected_table()
     expect read_file("lists/Dutch.tsv") == corrected
+  })
+}
+
+test "nor does it lose a correction, whichever kind of worker it hits" with scenarios {
+  with_lists(() => {
+    _ = output("work lists --corrected")
+    write_file("lists/Danish.tsv", corrected)  // Its pairs share their blocks with Swedish's.
+    is_corrected = each(false, true)
+    run = simulate(() => run_command("work {lists_by(is_corrected)}"))
+    expect without_correction().all(pair => pair.contains("Danish"))
+    if is_corrected and run.exit_code == 0 { expect without_correction().is_empty() }
+
+    _ = output("work lists --corrected")
+    expect_tables_of_a_fresh_start()
   })
 }
 
@@ -1006,6 +1042,23 @@ test "a watching worker redoes an edited list's pairs, and loads only that list"
     expect worker.stdout().lines() == [
       "Compared 6 pairs in 4 blocks, and loaded 4 lists.",
       "Compared 3 pairs in 2 blocks, and loaded 1 list.",
+      "Compared 3 pairs in 2 blocks, and loaded 1 list.",
+    ]
+  })
+}
+
+test "a corrected watcher corrects an edited list's pairs, even beside a plain one" with scenarios {
+  with_lists(() => {
+    _ = start_command("work lists --watch")
+    worker = start_command("work lists --corrected --watch -v")
+    wait(5s)
+    write_file("lists/Dutch.tsv", corrected)
+    wait(5s)
+    expect without_correction().is_empty()
+    lines = worker.stdout().lines()
+    expect lines.count(line => line.starts_with("Block ")) == 6
+    expect lines.filter(line => not line.starts_with("Block ")) == [
+      "Compared 6 pairs in 4 blocks, and loaded 4 lists.",
       "Compared 3 pairs in 2 blocks, and loaded 1 list.",
     ]
   })

@@ -39,3 +39,21 @@ wait "$workers" || code=$?
 workers=
 expect_same "$code $(cat summary)" '143 Compared 4 pairs in 1 block, and loaded 4 lists.'
 expect_same "$("$PROGRAM" outstanding long --corrected | grep -c new)" 2
+
+echo 'Workers of both kinds correct each pair once, and give the tables that one alone gives.'
+mkdir lists
+for language in $(seq 60); do random_list "$language" 200 > "lists/L$language.tsv"; done
+cp -r lists alone
+for number in 1 2; do
+  "$PROGRAM" work lists --corrected > "corrected$number.out" &
+  workers="$workers $!"
+  "$PROGRAM" work lists > /dev/null &
+  workers="$workers $!"
+done
+for worker in $workers; do wait "$worker"; done
+workers=
+expect_same "$(cat corrected?.out | tr -d , | awk '/^Compared/ { n += $2 } END { print n }')" 1770
+for option in '' --corrected; do
+  "$PROGRAM" work alone $option > /dev/null
+  expect_same "$("$PROGRAM" table lists $option)" "$("$PROGRAM" table alone $option)"
+done

@@ -22,7 +22,7 @@ expect_results_kept() {
 }
 
 for latin in 'dog\tcanis' 'dog canis'; do
-  for command in work 'work -v' 'work --watch' 'work --watch -v' \
+  for command in work 'work -v' 'work --watch' 'work --watch -v' 'work --corrected -v' \
       table neighbors outstanding status 'table --help'; do
     echo "$command says that its output is lost, with $latin in a list."
     new_lists
@@ -59,7 +59,7 @@ expect_results_kept
 echo 'A reader that has left, as head does, still ends a command quietly.'
 mkfifo pipe
 exec 3<> pipe 4> pipe 3<&-
-for command in work 'work -v' 'work --watch' table; do
+for command in work 'work -v' 'work --watch' 'work --corrected -v' table; do
   new_lists
   code=0
   timeout 30 "$PROGRAM" $command lists >&4 2> warnings || code=$?
