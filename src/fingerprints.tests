@@ -8,25 +8,26 @@ import sha256 { Sha256 }
 import unicode
 import ./edit_distance { Ruler }
 import ./edition { Edition }
-import ./score
+import ./score { Measure }
 import ./texts { all_texts }
 import ./word_list { Vocabulary }
 
-pub type SampleSet = characters | lines | words | measures
+pub type SampleSet = characters | lines | words | measures | chance_levels
 
-pub fn SampleSet.fingerprint(self) -> Text {
-  var recorder = Recorder { ruler: Ruler.new(), hash: Sha256.new() }
+pub fn SampleSet.fingerprint(self, measure: Measure) -> Text {
+  var recorder = Recorder { measure, ruler: Ruler.new(), hash: Sha256.new() }
   match self {
     :characters => recorder.add_characters()
     :lines => recorder.add_lines()
     :words => recorder.add_words()
     :measures => recorder.add_measures()
+    :chance_levels => recorder.add_chance_levels()
   }
 
   codec.hex(recorder.hash.digest()[..8])
 }
 
-type Recorder { ruler: Ruler, hash: Sha256 }
+type Recorder { measure: Measure, ruler: Ruler, hash: Sha256 }
 
 // It records only what a user could see, so a change that keeps every score keeps the fingerprint.
 fn Recorder.add(edit self, first: Str, second: Str) {
@@ -39,8 +40,8 @@ fn Recorder.add(edit self, first: Str, second: Str) {
     return
   }
 
-  found = score.compare(edit @ruler, ours.list, theirs.list, :plain)
-  match (found.verdict(:plain, 1) else panic("it was just computed")) {
+  found = score.compare(edit @ruler, ours.list, theirs.list, @measure)
+  match (found.verdict(@measure, 1) else panic("it was just computed")) {
     :distance(distance) => @hash.add("{found.shared} {distance}\n")
     :incomparable => @hash.add("{found.shared}\n")
   }
@@ -135,4 +136,26 @@ fn Recorder.add_measures(edit self) {
     list = List.filled_by(128, meaning => "{meaning}\t{if meaning < changed { "b" } else { "a" }}")
     @add(list.join("\n"), list.join("\n").replace("b", "a"))
   }
+}
+
+// Chance levels of 0 or near it, and corrected distances that end in exactly a half.
+fn Recorder.add_chance_levels(edit self) {
+  var rng = random.new(2)
+  for _ in 0..2000 {
+    first = random_list(edit rng, 3, 4, 2)
+    @add(first, random_list(edit rng, 3, 4, 2))
+  }
+
+  // Each meaning has a letter of its own, so the chance level is 1.
+  for changed in 0..=8 { @add(lettered_list(0), lettered_list(changed)) }
+}
+
+fn lettered_list(changed: Int) -> Text {
+  var list = ""
+  for meaning in 0..128 {
+    code = meaning + if meaning < changed { 0x5000 } else { 0x6000 }
+    list.add("{meaning}\t{Char.of(u32(code)) else panic("it's Han")}\n")
+  }
+
+  list
 }

@@ -3,6 +3,7 @@ import ./edit_distance { Ruler }
 import ./edition { Edition }
 import ./fingerprints { SampleSet }
 import ./pairs { Pair }
+import ./score { Measure }
 import ./word_list { Vocabulary }
 
 with Fs, Disk, FileInfo, FileControl = FakeDisk.new()
@@ -71,16 +72,27 @@ test "a file that's cut short or has a changed byte gives no results" {
 }
 
 // Never change a fingerprint here, since users have results that were saved under its method. If
-// the test below finds another, raise `method`, and add a row for the new one.
-table recorded_fingerprints(saved_by: Int) -> Str {
-  2    => "61253c90cdcec2ab 502a757ef04f7df7 b6925a68ded3c929 d2d2e9a6e69a7491"
-  3    => "8e58ad4a270daca0 6a21469cd91ff013 08857d7f7d113eb0 d2d2e9a6e69a7491"
-  else => "none yet"
+// the test below finds another, raise `method`, and add rows for the new one.
+table recorded_fingerprints(saved_by: Int, measure: Measure) -> Str {
+  2 | :plain     => "61253c90cdcec2ab 502a757ef04f7df7 b6925a68ded3c929 d2d2e9a6e69a7491"
+  3 | :plain     => "8e58ad4a270daca0 6a21469cd91ff013 08857d7f7d113eb0 d2d2e9a6e69a7491 87767e15123af85a"
+  3 | :corrected => "605579cdd9f8b50b 09929932ac942db7 91a5da49ac622e18 67b74d6812312390 0d4fd04eba2b9188"
+  _ | _          => "none yet"
+}
+
+fn expect_recorded_fingerprints(measure: Measure) {
+  expect SampleSet.all.map(samples => samples.fingerprint(measure)).join(" ")
+    == recorded_fingerprints(method, measure)
 }
 
 test "lists are read and scored as they were when this method's results were saved" {
   run_as_written()
   set_time_limit(120s)
-  expect SampleSet.all.map(samples => samples.fingerprint()).join(" ")
-    == recorded_fingerprints(method)
+  expect_recorded_fingerprints(:plain)
+}
+
+test "distances are corrected as they were when this method's results were saved" {
+  run_as_written()
+  set_time_limit(120s)
+  expect_recorded_fingerprints(:corrected)
 }
