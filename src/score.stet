@@ -141,9 +141,16 @@ fn chance_parts(edit ruler: Ruler, first: WordList, second: WordList) -> i128 {
   shared = first.words.keys().filter(meaning => second.words.has(meaning))
   their_words = shared.map(meaning => copy second.words[meaning])
   var parts: i128 = 0
-  for one in shared {
+  for done, one in shared {
+    invariant parts
+      == shared[..done].sum(it => shared.sum(other => mismatched_parts(first, it, second, other)))
+
     ours = first.words[one]
+    spec parts_before = parts
     for at, other in shared {
+      invariant parts
+        == parts_before + shared[..at].sum(it => mismatched_parts(first, one, second, it))
+
       if one != other { parts += closest(edit ruler, ours, their_words[at]) }
     }
   }

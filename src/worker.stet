@@ -5,7 +5,7 @@ import random
 import tasks
 import ./edit_distance { Ruler }
 import ./pairs { Block, Pair }
-import ./results { Results }
+import ./results { Results, Revisions }
 import ./schedule { Job }
 import ./score { Measure }
 import ./shelf { Shelf }
@@ -160,13 +160,40 @@ fn Worker.try_block(edit self, block: Block) -> Bool {
       }
   }
 
+  // It never compares the very lists that a saved correction came from.
+  claim before Results.compute(_, _, pair, first, second, _) {
+    any Store.read(_, _) returned saved {
+      every now: Revisions {
+        if now.get(pair.first) == first.revision and now.get(pair.second) == second.revision {
+          not saved.is_done(pair, now, :corrected)
+        }
+      }
+    }
+  }
+
   // What it saves has every result that was current, unchanged unless it had to be corrected.
   claim before LockedBlock.save(_, saving) {
     last Store.read(_, _) returned saved
-      and last Shelf.revisions(_) returned revisions
+      and last Results.stale_corrections(_, revisions) returned _
       and every pair: Pair {
         if saved.is_done(pair, revisions, old @measure) {
           saving.standing(pair, revisions) == saved.standing(pair, revisions)
+        }
+      }
+  }
+
+  // Those are the revisions that it knew once it had loaded the lists.
+  claim before Results.stale_corrections(_, revisions) {
+    last Shelf.revisions(_) returned known and identical(known, revisions)
+  }
+
+  // It has every correction that's current by its very latest look at the lists, too.
+  claim before LockedBlock.save(_, saving) {
+    last Store.read(_, _) returned saved
+      and last Shelf.revisions(_) returned latest
+      and every pair: Pair {
+        if saved.is_done(pair, latest, :corrected) {
+          saving.standing(pair, latest) == saved.standing(pair, latest)
         }
       }
   }
