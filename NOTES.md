@@ -1,7 +1,9 @@
 # Notes
 
 ## Open questions
-None.
+- **Should a corrected worker that's asked to stop have a time limit?** It has none, since one pair
+  of very long lists could outlast a plain worker's 30 s, and the block's finished pairs would be
+  lost with it. So one that's stuck on a disk ends only at a second Ctrl-C or a SIGKILL.
 
 ## Rules that must always hold
 1. A pair of languages never has two current results, whichever way round I name it.
@@ -54,12 +56,14 @@ None.
 - The table's diagonal is always 0.
 - A version of the program that reads or measures differently computes every pair again. It leaves
   the earlier version's results in `.everypair`, unused.
+- A version from before corrections never sees or replaces one. It takes this version's other blocks
+  for damaged ones, and computes them again.
 - A damaged block of results gets a warning, and its pairs are outstanding again.
 - A worker works out which lists each block needs at the start of a round, and again if one of those
   turns out to be unusable or gone. An edit doesn't change that plan until the next round.
 - A worker waits for blocks that others hold, even if the holder is suspended, and says so after 5 s.
-- A worker that's asked to stop has 30 s to finish its block, and a second Ctrl-C ends it at once.
-  A corrected worker finishes only the pair in hand, and saves all that it has finished.
+- A plain worker that's asked to stop has 30 s to finish its block. A corrected one finishes only the
+  pair in hand and saves, however long that takes. A second Ctrl-C ends either at once.
 - A worker whose output can't be written still finishes and saves what's outstanding. Then it says
   what failed and exits with 2, even if it's watching. A closed pipe ends it quietly, with 141.
 - A watching worker also looks at the lists once a minute, in case it wasn't told of a change.

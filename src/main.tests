@@ -633,6 +633,17 @@ test "results from before there were corrections stay current, as plain ones" wi
   })
 }
 
+test "a worker from that version can't replace a correction" with scenarios {
+  with_lists(() => {
+    write_file("other/A.tsv", "dog\thund\nsun\tsol")
+    write_file("other/B.tsv", "dog\thond\nsun\tzon")
+    _ = output("work other --corrected")
+    saved = codec.from_hex(uncorrected_block) else panic("it's hex")
+    write_file("other/.everypair/block-1b.v3", saved)
+    expect output("work other --corrected") == nothing_to_do
+  })
+}
+
 test "blocks that others hold are reported, and waited for" with scenarios {
   with_lists(() => {
     worker = main_host().run_function(() => {

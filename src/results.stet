@@ -130,6 +130,10 @@ pub fn Results.keep_only(edit self, languages: Set<Text>) {
 
 pub fn Results.is_empty(self) -> Bool { @by_pair.is_empty() }
 
+pub fn Results.has_corrections(self) -> Bool {
+  @by_pair.any((_, tagged) => tagged.score.has(:corrected))
+}
+
 // Returns the corrected results that undoing an edit or a removal could make current again.
 pub fn Results.stale_corrections(self, revisions: Revisions) -> Results {
   claim every pair: Pair {

@@ -19,11 +19,21 @@ const method = 3
 pub type Store { folder: Path }
 
 // The right to save one block. Dropping it releases the lock.
-pub type LockedBlock { results_file: Path, lock_file: io.File }
+pub type LockedBlock { store: Store, block: Block, lock_file: io.File }
 
 pub fn Store.new(lists_folder: Path) -> Store { Store { folder: "{lists_folder}/.everypair" } }
 
 fn Store.results_file(self, block: Block) -> Path { "{@folder}/block-{block.name()}.v{method}" }
+
+// A block moves to this file for good when it gets its first correction. A worker from before there
+// were corrections may still be running, and it would take them for damage and replace them.
+fn Store.corrected_file(self, block: Block) -> Path {
+  "{@folder}/corrected-{block.name()}.v{method}"
+}
+
+fn Store.file_in_use(self, block: Block) -> Path {
+  if io.exists(@corrected_file(block)) { @corrected_file(block) } else { @results_file(block) }
+}
 
 fn Store.lock_file(self) -> Path { "{@folder}/locks" }
 
@@ -37,7 +47,7 @@ pub fn Store.sync(self) {
 }
 
 pub fn Store.read(self, block: Block) -> Results {
-  file = @results_file(block)
+  file = @file_in_use(block)
   saved = io.read(file) catch io.Error { reason: :missing, .. } { return Results.new() }
   if decode(saved) is some(results) { return results }
 
@@ -53,7 +63,7 @@ pub fn Store.try_lock(self, block: Block) -> LockedBlock? {
 
   lock_file = io.open_to_write(@lock_file(), durable: false)
   match Disk.lock(lock_file.handle, block.number(), 1, :exclusive) {
-    :done => LockedBlock { results_file: @results_file(block), lock_file }
+    :done => LockedBlock { store: self, block, lock_file }
     :failed(:busy) => none
     :failed(reason) => fail lock_file.error(reason)
   }
@@ -69,7 +79,15 @@ pub fn Store.locked_blocks(self) -> List<Block> {
   })
 }
 
-pub fn LockedBlock.save(self, results: Results) { io.save(@results_file, encode(results)) }
+pub fn LockedBlock.save(self, results: Results) {
+  file = if results.has_corrections() {
+    @store.corrected_file(@block)
+  } else {
+    @store.file_in_use(@block)
+  }
+
+  io.save(file, encode(results))
+}
 
 // A block's file is a checksum and then the results.
 fn encode(results: Results) -> List<u8> {
