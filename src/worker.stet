@@ -239,7 +239,7 @@ fn Worker.try_block(edit self, block: Block) -> Bool {
 
   if computed == 0 { return true }
   results.keep_only(Set.of(@shelf.languages()))
-  despite_cancel(() => @save(locked, block, results, displaced))
+  despite_cancel(() => @save(locked, block, edit results, displaced))
 
   @tally.pairs += computed
   @tally.blocks += 1
@@ -257,7 +257,7 @@ fn Worker.save(
   edit self,
   locked: LockedBlock,
   block: Block,
-  take results: Results,
+  edit results: Results,
   displaced: Results,
 ) {
   _ = @restore_undone(block, edit results, displaced)
