@@ -33,7 +33,9 @@ gap, also among synonyms. In `?a` or `-ka` they're letters.
 A cell may be quoted, as a spreadsheet does it: apart from white space around it, it opens with `"`,
 closes with another, and has every `"` between them doubled. The outer two are dropped, each doubled
 one is made single, and the line is read as if it were written that way. Any other `"` is a letter,
-as in X-SAMPA `"hUnt` and ASJP `k"at"`. Quotes never join cells or lines.
+as in X-SAMPA `"hUnt` and ASJP `k"at"`. Quotes never join cells or lines. A cell is unquoted only
+once, so a word that begins and ends with a `"` of its own has to be quoted, as `"""a"""`, to keep
+them.
 
 Before all else, these invisible characters are ignored anywhere in a line: U+00AD, U+061C, U+200B,
 U+200E, U+200F, U+202A to U+202E, U+2060, U+2066 to U+2069 and U+FEFF. The zero-width joiner and

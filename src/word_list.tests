@@ -199,6 +199,11 @@ test "a quote is a letter in any cell that quoting couldn't have made" {
   }
 }
 
+test "a cell is unquoted once, even if its word begins and ends with a quote of its own" {
+  expect read_back("x\t" + `"""a"""`) == `x="a"`
+  expect read_back("x\t" + `"a"`) == "x=a"
+}
+
 test "quotes never join cells or lines, and don't hide a comma" {
   expect read_back("\"dog\thund\"") == `"dog=hund"`
   expect read_back("dog\t\"hund\nsun\tsol\"") == `dog="hund sun=sol"`
