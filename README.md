@@ -19,6 +19,9 @@ while they run. Only an edited list's own pairs are computed again. It runs on L
     ./everypair work lists & ./everypair work lists; wait
     ./everypair status lists
 
+    ./everypair work lists --corrected  # correct for chance resemblance
+    ./everypair table lists --corrected
+
 ## Word lists
 
 A language is a UTF-8 file `NAME.tsv`. Each line has a meaning, a tab and a word. Synonyms have
@@ -41,9 +44,30 @@ Before all else, these invisible characters are ignored anywhere in a line: U+00
 U+200E, U+200F, U+202A to U+202E, U+2060, U+2066 to U+2069 and U+FEFF. The zero-width joiner and
 non-joiner are kept, as part of the letter before them.
 
-A distance runs from 0 to 1. It's the share of the longer word's letters that have to change,
+A plain distance runs from 0 to 1. It's the share of the longer word's letters that have to change,
 averaged over the meanings that both lists have. A pair that shares fewer than 20 is `incomparable`.
 `--min-shared N` changes that for one report, with nothing to compute again.
+
+## Correcting for chance
+
+Unrelated languages look close if they happen to use the same few sounds. The corrected distance
+(LDND) is the plain one divided by the pair's *chance level*. For a pair that shares n meanings,
+that's the mean distance over the n × (n − 1) ways to set a shared meaning in one list against a
+different one in the other, each by its closest synonyms. Meanings that aren't shared play no part.
+
+Only the answer is rounded, to six places. It's 0 for lists that are the same, about 1 for unrelated
+ones, and can exceed 1. A pair is also `incomparable` if it shares fewer than two meanings, or its
+chance level is 0.
+
+`work --corrected` computes every pair that has no current correction, and gives it both distances.
+On the machine it was written on, one worker takes about 3¾ minutes and 25 MB for 600 lists of 200
+meanings, where plain `work` takes 2 s. That's with one word of 3 to 9 letters for each meaning. The
+time grows with the square of the number of meanings, and with synonyms. Both kinds of worker may run
+at once. An edit makes both of a pair's distances stale, and if a plain worker redoes the pair, it
+has no correction until a corrected worker does too.
+
+With `--corrected`, each of the four reports goes by corrected results alone, and a pair that has
+only a plain result is outstanding, as `uncorrected`. Without it, they always give plain distances.
 
 ## Commands
 
@@ -70,8 +94,9 @@ tagged with hashes of the two lists that were compared, and is current only whil
 Results are kept in `FOLDER/.everypair`, which you can delete while no worker is running. A
 version that reads or measures lists differently ignores earlier results, and computes them again.
 
-Workers run at the lowest priority. Ctrl-C lets one save the block that it's on, and killing one
-loses only that block. On the machine it was written on, one worker compares 500 lists of 200
+Workers run at the lowest priority. Ctrl-C lets a plain one finish and save the block that it's on.
+A corrected one finishes only the pair in hand, and saves all that it has finished. Killing either
+loses only that block. On the machine it was written on, one plain worker compares 500 lists of 200
 meanings in 1 to 2 s, and 2,000 lists in about 30 s and 85 MB.
 
 ## What's proved, and what isn't
@@ -88,44 +113,57 @@ Proved:
   the closest synonyms' share of letters to change, to the nearest millionth, and is from 0 to 1. If
   a word has over 22 letters, its share is first rounded down, by under 5 billionths. Parsing a file
   into meanings and letters is only tested.
+- **Corrected distances.** A corrected distance is the unrounded plain one over the unrounded chance
+  level of the same two loaded lists, to the nearest millionth. A long word's share is rounded down
+  as above. A pair gets none if it has no chance level, or one of 0. That an exact half goes to the
+  even digit is only tested.
 - **From a result to a report.** A block's results decode to what was encoded. A report takes each
   pair's result from its own block, and has the same answer for it both ways round. It has the saved
-  distance just when that result is current and the shared meanings reach the minimum. Otherwise the
-  pair is incomparable, or outstanding for the right reason. Reading and writing the files, and
-  turning those answers into text, are only tested.
+  distance of the kind that's asked for, never the other, just when that result is current and has
+  one, and the shared meanings reach the minimum. Otherwise the pair is incomparable, or outstanding
+  for the right reason. Reading the options, reading and writing the files, and turning those answers
+  into text, are only tested.
 - **Neighbors.** A neighbor is another language, at the distance that the table has, so it's never
   incomparable or outstanding. They're in order, none is listed twice, and a tie isn't split. A
   language that has a distance is left out only if as many as were asked for are nearer. The ranks
   and the count of outstanding pairs are only tested.
 - **A worker's block.** Each block has its own lock, and a worker gets it before it reads the
-  results that it will add to. It computes only that block's pairs that weren't current by the
+  results that it will add to. It computes only that block's pairs that weren't done by the
   revisions that it knew, each from the lists that it has loaded under those two names, and then
-  saves the block before it goes on. What it saves still has every result that was current by those
-  revisions. That it computes all of the others, that they're in what it saves, and that the lock
-  keeps other workers out, are only tested.
+  saves the block before it goes on. A pair is done if its result is current and, for a corrected
+  worker, has a correction. What it saves still has every result that was done by those revisions.
+  That it computes all of the others, that they're in what it saves, and that the lock keeps other
+  workers out, are only tested.
+- **Keeping corrections.** A plain worker computes no correction. No worker compares two lists at
+  revisions that its block has a correction for. What it saves has each of the block's earlier
+  corrections that's current by its latest look at the lists. That it looks again before and after
+  saving, in case an edit was undone, is only tested. An undo during the save itself still loses the
+  correction if the worker is then killed, or its disk fails, before it can put that back.
 - **The next block.** Of the blocks that are left in its plan for a round, a worker tries one whose
   planned lists are all loaded if there is one, and otherwise one that reuses the most. It never
   chooses from a plan that needs a list that it knows to be unusable or gone. Making the plan is only
   tested, by checking every block of runs on up to 40 lists, some with edits and mistakes.
 
 Only tested:
-- All four reports and the number of pairs compared, against a model of the whole program, through
-  edits, undone edits, renames, removals and lists with mistakes.
+- All four reports and the number of pairs compared, plain and corrected, against a model of the whole
+  program, through edits, undone edits, renames, removals and lists with mistakes.
 - That quoting, headers and invisible characters don't change how a list is read, and which words
   are gaps.
 - That every command exits with 2 if its output is lost, and that a worker keeps its results.
-- That workers who run at once compute no pair twice, and that one with an old revision doesn't
-  replace another's results from the new one, even if the edit kept the file's size and time.
+- That workers who run at once compute no pair twice, except to correct it, and that one with an old
+  revision doesn't replace another's results from the new one, even if the edit kept the file's size
+  and time.
 - An edit, a kill or a request to stop at every file operation of a run, workers that race an edit
   and a kill, power cuts and failing disks, all in simulation. test/crowd.sh also suspends and kills
-  real workers on 500 lists.
+  real workers on 500 lists, and test/corrected.sh stops a corrected one in the middle of a block.
 - That results from another way of reading or scoring are never shown. That depends on raising
-  `method` in src/store.stet, and a test fails if the scores of its sample lists change while
-  `method` doesn't. The samples, in src/fingerprints.tests, have nearly every Unicode character,
-  short mixes of punctuation, likely gaps and headers, and long words and lists. The test can't see
-  a change that alters none of their scores, such as a new gap or header that's a word they lack, or
-  a rule for longer lines or lists than theirs. Nor can it see a change to a file's bytes before
-  they're parsed, or tell that the recorded fingerprint was overwritten to make it pass.
+  `method` in src/store.stet, and a test fails if the plain or corrected scores of its sample lists
+  change while `method` doesn't. The samples, in src/fingerprints.tests, have nearly every Unicode
+  character, short mixes of punctuation, likely gaps and headers, and long words and lists. The test
+  can't see a change that alters none of their scores, such as a new gap or header that's a word
+  they lack, or a rule for longer lines or lists than theirs. Nor can it see a change to a file's
+  bytes before they're parsed, or tell that the recorded fingerprint was overwritten to make it
+  pass.
 
 Checked by the compiler: reading the folder for a report writes no file.
 
