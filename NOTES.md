@@ -1,9 +1,7 @@
 # Notes
 
 ## Open questions
-- **Should a corrected worker that's asked to stop have a time limit?** It has none, since one pair
-  of very long lists could outlast a plain worker's 30 s, and the block's finished pairs would be
-  lost with it. So one that's stuck on a disk ends only at a second Ctrl-C or a SIGKILL.
+None.
 
 ## Rules that must always hold
 1. A pair of languages never has two current results, whichever way round I name it.
@@ -26,6 +24,9 @@
 12. No worker, plain or corrected, loses a current correction or computes one again.
 13. A pair with no chance level, or one of 0, never gets a corrected distance or counts as a corrected
     neighbor.
+14. A PHYLIP matrix that's printed is square, has only numbers after its names, and gives a pair the
+    same number both ways round.
+15. No two rows of a PHYLIP matrix have the same name.
 
 ## Other rules
 - A pair needs 20 shared meanings, unless a report is given `--min-shared`.
@@ -54,6 +55,14 @@
   row with empty cells.
 - In a report, a byte of a file's name that isn't UTF-8 is printed as a private-use character.
 - The table's diagonal is always 0.
+- There's no PHYLIP matrix while any pair is outstanding or incomparable. No number stands in for a
+  missing distance, and no language is left out.
+- A refused matrix gets all of its reasons at once: each unusable list, each clash of names, and how
+  many pairs are outstanding and how many incomparable, with the first of each.
+- An unusable list that's alone in its folder has no pairs, so it still gets its matrix, with the
+  usual warning and exit code 1.
+- In a matrix's names, white space is Unicode's White_Space, so it includes the no-break space. Names
+  clash only if all their bytes come out the same, and not just the first ten.
 - A version of the program that reads or measures differently computes every pair again. It leaves
   the earlier version's results in `.everypair`, unused.
 - A version from before corrections never sees or replaces one. It takes this version's other blocks
