@@ -8,6 +8,7 @@ import system
 import tasks
 import unix { ProcessControl }
 import ./neighbors
+import ./phylip
 import ./reports
 import ./score { Measure, MinShared }
 import ./snapshot { Snapshot }
@@ -30,11 +31,11 @@ data Options { command: Command }
 
 type Command =
   | work(folder: cli.File, WorkOptions)  // compute outstanding pairs, beside any other workers
-  | table(folder: cli.File, ReportOptions)  // print the distance between every two languages
+  | table(folder: cli.File, TableOptions)  // print the distance between every two languages
   | neighbors(folder: cli.File, NeighborOptions)  // print each language's nearest neighbors
   // print the pairs that have no current result
   | outstanding(folder: cli.File, OutstandingOptions)
-  | status(folder: cli.File, ReportOptions)  // count the pairs that are done and outstanding
+  | status(folder: cli.File, StatusOptions)  // count the pairs that are done and outstanding
 
 data WorkOptions {
   watch: Bool,      // keep running, and redo a list's pairs whenever it's saved
@@ -42,7 +43,13 @@ data WorkOptions {
   corrected: Bool,  // also correct each distance for chance resemblance, which is far slower
 }
 
-data ReportOptions {
+data TableOptions {
+  min_shared: MinShared = default_min_shared,  // a pair that shares fewer meanings is incomparable
+  corrected: Bool,  // go by the distances that are corrected for chance resemblance
+  phylip: Bool,  // print PHYLIP's square matrix, if every pair has a distance
+}
+
+data StatusOptions {
   min_shared: MinShared = default_min_shared,  // a pair that shares fewer meanings is incomparable
   corrected: Bool,  // go by the distances that are corrected for chance resemblance
 }
@@ -59,7 +66,8 @@ data OutstandingOptions {
 
 Options is cli.Cli { command as "COMMAND" }
 WorkOptions is cli.Cli { watch as "-w --watch", verbose as "-v --verbose" }
-ReportOptions is cli.Cli { min_shared as "--min-shared N" }
+TableOptions is cli.Cli { min_shared as "--min-shared N" }
+StatusOptions is cli.Cli { min_shared as "--min-shared N" }
 NeighborOptions is cli.Cli { count as "-n --count N", min_shared as "--min-shared N" }
 OutstandingOptions is cli.Cli
 
@@ -117,6 +125,17 @@ fn print_report(
   report_problems(snapshot.problems)
 }
 
+fn print_matrix(folder: Path, options: TableOptions) -> u8 {
+  snapshot = Snapshot.read(folder, measure_of(options.corrected), options.min_shared)
+  matrix = phylip.matrix(snapshot) catch refusal {
+    _ = report_problems(snapshot.problems + refusal.reasons.map(reason => "no matrix: {reason}"))
+    return 2
+  }
+
+  io.with_stdout(print => print(matrix))
+  report_problems(snapshot.problems)
+}
+
 // Returns the exit code.
 fn report_problems(problems: [Text]) -> u8 {
   for problem in problems { Log.line("everypair: {system.unquoted_line(problem)}") }
@@ -134,6 +153,7 @@ fn run() -> u8 {
   command_line = cli.read<Options>("everypair", prints_help: false) catch e { return cli.report(e) }
   match command_line.command {
     :work(folder, options) => work(folder.path(), options)
+    :table(folder, options) if options.phylip => print_matrix(folder.path(), options)
     :table(folder, options) =>
       print_report(folder.path(), options.corrected, options.min_shared, reports.distance_table)
     :neighbors(folder, options) => print_report(

@@ -23,3 +23,8 @@ test "no other character changes" {
     expect tree_name("{character}") == "{expected}"
   }
 }
+
+test "names clash only if they come out the same in every byte" {
+  expect name_clashes(["Low German East", "Low German West", "a", "A", "a ", "a  "]).is_empty()
+  expect name_clashes(["a ", "a!", "a_"]) == [`"a " and "a_" would both be named a_`]
+}

@@ -34,6 +34,13 @@ for latin in 'dog\tcanis' 'dog canis'; do
   done
 done
 
+echo 'So does table --phylip.'
+new_lists
+"$PROGRAM" work lists > /dev/null
+code=0
+"$PROGRAM" table lists --phylip --min-shared 1 > /dev/full 2> warnings || code=$?
+expect_full_disk "$code"
+
 echo 'So does a watching worker whose output fills up later.'
 new_lists
 # The first summary takes the file up to its limit of 512 bytes.
