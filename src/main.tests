@@ -1357,6 +1357,14 @@ fn Folder.expect_same_reports(self, count: Int, min_shared: Int, is_corrected: B
   lists = lists_by(is_corrected)
   minimum = "--min-shared {min_shared}"
   expect run_command("table {lists} {minimum}") == @report(@model.table(min_shared, is_corrected))
+  run = run_command("table {lists} {minimum} --phylip")
+  if @model.matrix(min_shared, is_corrected) is some(matrix) {
+    expect run == @report(matrix)
+  } else {
+    expect run.exit_code == 2 and run.stdout == ""
+    expect run.stderr.starts_with("{@model.warnings()}everypair: no matrix: ")
+  }
+
   expect run_command("neighbors {lists} -n {count} {minimum}")
     == @report(@model.neighbors(count, min_shared, is_corrected))
   expect run_command("outstanding {lists}") == @report(@model.outstanding(is_corrected))

@@ -172,6 +172,18 @@ pub fn Model.table(self, min_shared: Int, corrected: Bool) -> Text {
   report
 }
 
+// Returns none if a cell of the table isn't a number. These names need padding, and nothing else.
+pub fn Model.matrix(self, min_shared: Int, corrected: Bool) -> Text? {
+  var report = "{@drafts.size}\n"
+  for line in @table(min_shared, corrected).lines()[1..] {
+    cells = line.split('\t').list()
+    if cells[1..].any(cell => cell.to_float() is none) { return none }
+    report.add("{cells[0].pad_end(10)} {cells[1..].join(" ")}\n")
+  }
+
+  report
+}
+
 // A neighbor's rank is one more than the number of languages that are nearer.
 pub fn Model.neighbors(self, count: Int, min_shared: Int, corrected: Bool) -> Text {
   var report = "language\trank\tneighbor\tdistance\tshared\toutstanding\n"

@@ -97,3 +97,7 @@ cp lists/*.tsv fresh
 cmp expected actual
 expect_same "$(wc -l < actual)" 501
 expect_same "$("$PROGRAM" neighbors lists | cut -f 1 | uniq | wc -l)" 501
+
+echo 'The matrix has the same rows as the table.'
+"$PROGRAM" table lists --phylip > matrix
+awk 'NR == 1 { print NF - 1; next } { $1 = sprintf("%-10s", $1); print }' expected | cmp - matrix

@@ -35,6 +35,11 @@ expect_same "$(cut -d ' ' -f 2 summary)" 2
 expect_same "$(grep '^everypair: ' warnings | cut -d : -f 2 | tr -d '\n')" \
   ' Broken.tsv Outside.tsv Pipe.tsv'
 
+echo 'In a matrix, such a name is padded by the bytes that are printed.'
+mkdir latin1
+cp lists/Dutch.tsv "latin1/$(printf 'Fran\347').tsv"
+expect_same "$("$PROGRAM" table latin1 --phylip)" "$(printf '1\nFran\364\217\273\247   0.000000')"
+
 echo 'A link that is planted among the results never lets a worker change a list.'
 mkdir original
 cp lists/Danish.tsv lists/Dutch.tsv original
