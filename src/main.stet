@@ -126,6 +126,12 @@ fn print_report(
 }
 
 fn print_matrix(folder: Path, options: TableOptions) -> u8 {
+  // It prints the whole matrix if there is one, and otherwise nothing.
+  claim if succeeds {
+    (any phylip.matrix(_) returned text { io.printed() == text.bytes and result != 2 })
+      or (not (phylip.matrix returned _) and io.printed() == [] and result == 2)
+  }
+
   snapshot = Snapshot.read(folder, measure_of(options.corrected), options.min_shared)
   matrix = phylip.matrix(snapshot) catch refusal {
     _ = report_problems(snapshot.problems + refusal.reasons.map(reason => "no matrix: {reason}"))
