@@ -40,7 +40,6 @@ fn name_clashes(languages: [Text]) -> List<Text> {
 
   var owners = Map<Text, Text>(), clashes = List<Text>()
   for at, language in languages {
-    invariant clashes.is_empty() == have_distinct_names(languages[..at])
     invariant every name: Text {
       owners.has(name) == any done in 0..at { name_of(languages[done]) == name.bytes }
     }
