@@ -22,6 +22,8 @@ while they run. Only an edited list's own pairs are computed again. It runs on L
     ./everypair work lists --corrected  # correct for chance resemblance
     ./everypair table lists --corrected
 
+    ./everypair table lists --phylip --min-shared 9 > infile  # for a tree program
+
 ## Word lists
 
 A language is a UTF-8 file `NAME.tsv`. Each line has a meaning, a tab and a word. Synonyms have
@@ -69,12 +71,36 @@ has no correction until a corrected worker does too.
 With `--corrected`, each of the four reports goes by corrected results alone, and a pair that has
 only a plain result is outstanding, as `uncorrected`. Without it, they always give plain distances.
 
+## A matrix for tree programs
+
+`table --phylip` prints PHYLIP's square matrix, and works with `--corrected` and `--min-shared`.
+Crimean Gothic has only 9 words in the example, so this is `table lists --phylip --min-shared 9`:
+
+    6
+    Crimean_Gothic 0.000000 0.610317 0.599735 0.546032 0.340476 0.603968
+    Danish     0.610317 0.000000 0.574802 0.537698 0.524405 0.259821
+    Dutch      0.599735 0.574802 0.000000 0.561806 0.448611 0.557837
+    English    0.546032 0.537698 0.561806 0.000000 0.507639 0.559921
+    German     0.340476 0.524405 0.448611 0.507639 0.000000 0.512996
+    Swedish    0.603968 0.259821 0.557837 0.559921 0.512996 0.000000
+
+The first line is the number of languages. Each of the others has a name, padded with spaces to ten
+bytes, and then its distances in the table's order. In a name, each white space character and each of
+`( ) [ ] : ; , '` becomes `_`. Nothing else changes, and nothing is quoted.
+
+A longer name is printed whole. **PHYLIP itself needs names of ten bytes at most,** so for that you'd
+rename `Crimean Gothic.tsv`. A letter such as `é` takes two bytes or more.
+
+There's no matrix if a pair is outstanding or incomparable, or if two names would come out the same.
+Then the command prints nothing, says why on standard error, and exits with 2. `outstanding` and the
+ordinary table show all the pairs that are in the way.
+
 ## Commands
 
 | Command | What it does |
 |-|-|
 | `work FOLDER` | Computes outstanding pairs until there are none. `--watch` keeps it running, to follow edits, and `-v` prints each block |
-| `table FOLDER` | Prints a distance, `incomparable` or `outstanding` for every pair |
+| `table FOLDER` | Prints a distance, `incomparable` or `outstanding` for every pair. `--phylip` prints a matrix for tree programs instead |
 | `neighbors FOLDER` | Prints each language's 3 nearest (`-n N`), and how many of its pairs are outstanding and may change that |
 | `outstanding FOLDER` | Prints each pair that's `new`, is `stale` or has an `unusable` list, and whether a worker has claimed it |
 | `status FOLDER` | Counts the pairs of each kind |
@@ -122,7 +148,13 @@ Proved:
   distance of the kind that's asked for, never the other, just when that result is current and has
   one, and the shared meanings reach the minimum. Otherwise the pair is incomparable, or outstanding
   for the right reason. Reading the options, reading and writing the files, and turning those answers
-  into text, are only tested.
+  into any text but the matrix, are only tested.
+- **The PHYLIP matrix.** Given those answers, there's a matrix just when every pair has a distance and
+  no two names come out the same. Its text is laid out as above, byte for byte, so it's square, has
+  only the table's numbers after its names, and has the same one for a pair both ways round. No name
+  in it has a space, a tab, a CR or an LF. Unless reading or writing fails, the command prints all of
+  the matrix, or else prints nothing and exits with 2. Passing it the options, and the reasons that it
+  gives for a refusal, are only tested.
 - **Neighbors.** A neighbor is another language, at the distance that the table has, so it's never
   incomparable or outstanding. They're in order, none is listed twice, and a tie isn't split. A
   language that has a distance is left out only if as many as were asked for are nearer. The ranks
@@ -145,8 +177,8 @@ Proved:
   tested, by checking every block of runs on up to 40 lists, some with edits and mistakes.
 
 Only tested:
-- All four reports and the number of pairs compared, plain and corrected, against a model of the whole
-  program, through edits, undone edits, renames, removals and lists with mistakes.
+- All four reports, the matrix and the number of pairs compared, plain and corrected, against a model
+  of the whole program, through edits, undone edits, renames, removals and lists with mistakes.
 - That quoting, headers and invisible characters don't change how a list is read, and which words
   are gaps.
 - That every command exits with 2 if its output is lost, and that a worker keeps its results.
