@@ -127,54 +127,59 @@ meanings in 1 to 2 s, and 2,000 lists in about 30 s and 85 MB.
 
 ## What's proved, and what isn't
 
+The proofs are about lists and results that the program has read. For every rule below, these jobs are
+only tested: reading the options and passing them on, finding every list in the folder and noticing
+its edits, parsing it into meanings and letters, and reading and writing the files of results.
+
 Proved:
 - **One result for a pair.** A pair is the same whichever way round it's named. It's in exactly one
   block, which has at most one result for it.
-- **Edits.** When a list's revision changes, its pairs that were current become stale, and no other
-  pair changes. A new result is current only for the revisions that were compared, whatever was
-  edited meanwhile. Reading the folder to learn the revisions is only tested, and different contents
-  are assumed to have different 128-bit hashes.
+- **Edits.** When a list changes, its pairs that were current become stale, and no other pair
+  changes. A new result is current only for the contents that were compared, whatever was edited
+  meanwhile. This assumes that different contents have different 128-bit hashes.
 - **Distances.** The number of edits between two words is the Levenshtein distance. A pair's result
-  counts exactly the meanings that both loaded lists have. Its distance is the mean over those of
-  the closest synonyms' share of letters to change, to the nearest millionth, and is from 0 to 1. If
-  a word has over 22 letters, its share is first rounded down, by under 5 billionths. Parsing a file
-  into meanings and letters is only tested.
+  counts exactly the meanings that both lists have. Its distance is the mean over those of the
+  closest synonyms' share of letters to change, and is from 0 to 1.
 - **Corrected distances.** A corrected distance is the unrounded plain one over the unrounded chance
-  level of the same two loaded lists, to the nearest millionth. A long word's share is rounded down
-  as above. A pair gets none if it has no chance level, or one of 0. That an exact half goes to the
-  even digit is only tested.
+  level of the same two lists. A pair gets none if it has no chance level, or one of 0.
+- **Rounding.** Both kinds of distance go to the nearest millionth. If a word has over 22 letters, its
+  share is first rounded down, by under 5 billionths. That an exact half goes to the even digit is
+  only tested.
 - **From a result to a report.** A block's results decode to what was encoded. A report takes each
-  pair's result from its own block, and has the same answer for it both ways round. It has the saved
-  distance of the kind that's asked for, never the other, just when that result is current and has
-  one, and the shared meanings reach the minimum. Otherwise the pair is incomparable, or outstanding
-  for the right reason. Reading the options, reading and writing the files, and turning those answers
-  into any text but the matrix, are only tested.
-- **The PHYLIP matrix.** Given those answers, there's a matrix just when every pair has a distance and
-  no two names come out the same. Its text is laid out as above, byte for byte, so it's square, has
-  only the table's numbers after its names, and has the same one for a pair both ways round. No name
-  in it has a space, a tab, a CR or an LF. Unless reading or writing fails, the command prints all of
-  the matrix, or else prints nothing and exits with 2. Passing it the options, and the reasons that it
-  gives for a refusal, are only tested.
+  pair's result from its own block, and has the same answer for it both ways round. It gives a
+  distance just when that result is current, has the kind that's asked for, and shares enough
+  meanings. That's the saved distance, and never the other kind. Otherwise the pair is incomparable,
+  or outstanding for the right reason. Except for the matrix, printing those answers is only tested.
+- **The PHYLIP matrix.** A matrix can be made just when every pair has a distance and no two names
+  come out the same. Its text is laid out as above, byte for byte, so it's square, has only the
+  table's numbers after its names, and has the same one for a pair both ways round. No name in it has
+  a space, a tab, a CR or an LF. Unless reading or writing fails, the command prints all of the
+  matrix, or else prints nothing and exits with 2. That it refuses only when none can be made, and
+  the reasons that it gives, are only tested.
 - **Neighbors.** A neighbor is another language, at the distance that the table has, so it's never
-  incomparable or outstanding. They're in order, none is listed twice, and a tie isn't split. A
-  language that has a distance is left out only if as many as were asked for are nearer. The ranks
-  and the count of outstanding pairs are only tested.
-- **A worker's block.** Each block has its own lock, and a worker gets it before it reads the
-  results that it will add to. It computes only that block's pairs that weren't done by the
-  revisions that it knew, each from the lists that it has loaded under those two names, and then
-  saves the block before it goes on. A pair is done if its result is current and, for a corrected
-  worker, has a correction. What it saves still has every result that was done by those revisions.
-  That it computes all of the others, that they're in what it saves, and that the lock keeps other
-  workers out, are only tested.
-- **Keeping corrections.** A plain worker computes no correction. No worker compares two lists at
-  revisions that its block has a correction for. What it saves has each of the block's earlier
-  corrections that's current by its latest look at the lists. That it looks again before and after
-  saving, in case an edit was undone, is only tested. An undo during the save itself still loses the
-  correction if the worker is then killed, or its disk fails, before it can put that back.
-- **The next block.** Of the blocks that are left in its plan for a round, a worker tries one whose
-  planned lists are all loaded if there is one, and otherwise one that reuses the most. It never
-  chooses from a plan that needs a list that it knows to be unusable or gone. Making the plan is only
-  tested, by checking every block of runs on up to 40 lists, some with edits and mistakes.
+  incomparable or outstanding. None is listed twice, and a tie isn't split. A language that has a
+  distance is left out only if as many as were asked for are nearer. That the report lists them in
+  order and no more than it should, their ranks, and the count of outstanding pairs are only tested.
+- **A worker's block.** Each block has its own lock, and a worker gets it before it reads the block's
+  results. It computes only that block's pairs that it finds outstanding, each from its own two lists,
+  and saves the block before it goes on. It keeps every result that it found to be done: one that's
+  current and, for a corrected worker, has a correction. It's only tested that the lock keeps other
+  workers out, that all the outstanding pairs are computed and saved, and that a corrected worker
+  that's stopped keeps the plain results that it hadn't reached.
+- **Keeping corrections.** A plain worker computes no correction. Of the corrections that a worker
+  read when it took a block, it computes none again, and it saves each that's current by its latest
+  look at the lists. That it looks again before and after saving, in case an edit was undone, is only
+  tested.
+- **The next block.** A worker plans which lists each block needs. It next tries a block whose lists
+  are all loaded if there is one, and otherwise one that reuses the most. It never chooses from a plan
+  that needs a list that it knows to be unusable or gone. Making the plan is only tested, by checking
+  every block of runs on up to 40 lists, some with edits and mistakes.
+
+Those rules still allow a current correction to be lost:
+- If you replace the folder while a worker is on a block, as by restoring a backup, the worker can
+  overwrite that block's results in the new folder (see REVIEWS.md). So stop the workers first.
+- An undo during a save loses the correction if the worker is then killed, or its disk fails, before
+  it can put that back.
 
 Only tested:
 - All four reports, the matrix and the number of pairs compared, plain and corrected, against a model
