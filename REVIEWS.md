@@ -74,3 +74,82 @@ Lost work:
   folder inside another, a block cut short, a table saved among the lists, full and closed output,
   `nohup`, a second Ctrl-C, and replacing an idle watcher's folder, its parent or a link to it.
 - 3,000 lists of 40 meanings took 20 s to compare, 4 s after one edit, and under 4 s for a report.
+
+## 2027-01-08, at ef24a0a
+
+A second look at the same code, where the first didn't go. One bug loses work, and three small ones
+break a line of NOTES.md. I didn't try the two bugs above again.
+
+### Bugs, worst first
+
+**1. Exporting unchanged lists again, under a plain watcher, destroys up to half of the corrections.**
+`src` and `lists` have the same 100 lists of 100 meanings. `export.py` just prints the file that it's
+given, and takes about 50 ms.
+
+    everypair work lists --corrected        # all 4,950 pairs have a correction
+    everypair work lists --watch &
+    for f in src/*.tsv; do python3 export.py $f > lists/${f##*/}; done
+    sleep 3; everypair status lists --corrected
+
+- Right: 0 outstanding, and nothing compared. Every list has the bytes that it had. NOTES.md says that
+  saving the same bytes isn't an edit, and its rules 4 and 12 keep current results and corrections.
+- Seen: 1,744 to 2,440 outstanding, in 10 runs of 10, with no warning. The watcher compared 3,859 to
+  5,832 pairs. A corrected watcher ended with none outstanding, but compared 3,896 to 5,243 to get there.
+- One slow save is enough: `(sleep .5; cat src/A.tsv) > lists/A.tsv` cost all 99 of A's corrections.
+- Nothing was lost with `cp`, or when each list was written to a hidden file and then renamed.
+- It's close to the undone edit that the first review left to the owner, since `>` empties a file for
+  a moment. I count it as a bug because the user only saved, and never changed or undid anything.
+
+**2. Turkish meanings don't match across case.** A has `iki`, `kadın` and `su`, each with the word `a`.
+B has `İki` and `KADIN` with `b`, and `SU` with `a`. Run `work`, then `neighbors --min-shared 1`.
+
+- Right: 0.666667 over 3 meanings. NOTES.md says "Meanings match whatever their case".
+- Seen: 0.000000 over 1, with no warning. `straße` does match `STRASSE`, and `οδός` matches `ΟΔΌΣ`.
+
+**3. A Middle Korean syllable counts as two or three letters.** A has one word, `ᄒᆞ나` (U+1112 U+119E
+U+B098), and B has `하나` for the same meaning. Run the same two commands.
+
+- Right: 0.500000, as `흐나` gets. NOTES.md says that a Korean syllable is one letter.
+- Seen: 0.666667. And `ᄒᆞᆯ` is 0.333333 from `ᄒᆞᆫ`, where two different letters should give 1.
+
+**4. A removed language's results stay on the disk.** Run `work` and then `work --corrected` on 41
+lists. Remove `Secret.tsv`, add a comment to each of the others, and run `work --corrected`, which
+saves all 136 blocks.
+
+- Right: no file in `.everypair` has `Secret`. NOTES.md says that a removed language's "results leave
+  the disk when their blocks are next saved".
+- Seen: 16 files still have it, even after another plain `work`. No report shows it.
+
+### For the owner to decide
+
+Answers that could mislead, with no warning and exit code 0:
+- `XXX`, which is ASJP's mark for a missing word, and a spreadsheet's `#NAME?` are words, so two of
+  them are a perfect match. Beside `hund` and `perro`, either gives 0.5 where a gap gives 1.
+- A comma inside a note makes synonyms: `hund (male, old)` is 0.000000 from `perro (big, old)`.
+- The meaning `to eat` isn't shared with the same one typed with a no-break space.
+- Rule 8 has more exceptions than the one that it names. The synonyms `"hUnt, kat"` are 0.2 from
+  themselves, if they're bare in one list and quoted in the other. The meaning `"hi"` isn't shared.
+- The gap that README.md names in the fingerprint test is real. In a scratch copy I made `#NAME?` a
+  gap and left `method` alone. Both fingerprint tests passed, and that build showed the old 0.5, where
+  it computes 1.
+
+Lost work:
+- I deleted all 100 lists under a plain watcher, and wrote them back over 7 s, the first with an edit.
+  That cost 672 corrections, of which only 99 were the edited list's.
+- `cp -a` of a folder whose `.everypair` is a link gives two folders that share their results. In the
+  copy I removed 30 of 40 lists, edited one and ran `work`. The original then had 69 pairs outstanding.
+
+### What else I tried
+
+- The build from before corrections (becfac2), before and beside this one, with three watchers through
+  15 edits. Both tables then matched a fresh folder's.
+- Stopping a corrected worker by `timeout` or by closing its terminal, a plain worker's 30 s, and 40
+  commands suspended at random moments for five minutes. Also closed or full standard error, and low
+  limits on open files and file size.
+- A watcher whose queue of events overflowed, one under constant touches, a writer that keeps its file
+  open, and edits through a hard link or in a subfolder, which were found within the minute.
+- 280 names, with every ASCII character, `con`, `nul` and 255 bytes. Odd paths and options, times far
+  in the past and future, and links that dangle or loop.
+- A million meanings, synonyms, quotes or tabs, and 400,000 marks on one letter: each under 3 s. So was
+  a folder of 1,000 lists with a third unusable, and 300 lists among 100,000 other files took 5 s.
+- 7,000 lists of 40 meanings took 84 s to compare and 2 GB of disk, and the matrix 15 s and 872 MB.
