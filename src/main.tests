@@ -403,6 +403,14 @@ test "dashes and question marks aren't a match, or a shared meaning" with scenar
   })
 }
 
+test "a comma in a note doesn't make different words identical" with scenarios {
+  with_lists(() => {
+    lists: [(Str, Str)] = [("A", "dog\thund (male, old)\n"), ("B", "dog\tperro (big, old)\n")]
+    expect neighbors_among(lists, "Compared 1 pair in 1 block, and loaded 2 lists.")
+      == ["A 1 B 0.562500 1 0", "B 1 A 0.562500 1 0"]
+  })
+}
+
 test "a header isn't a 20th shared meaning, and a name may begin with =" with scenarios {
   with_lists(() => {
     pata = List.filled_by(19, number => "m{number + 1}\tpata\n").join("")
