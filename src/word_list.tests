@@ -28,6 +28,41 @@ test "synonyms have commas between them, or lines of their own" {
   expect read_back("dog\thund, köter,\nsun\tsol\ndog\ttöle") == "dog=hund/köter/töle sun=sol"
 }
 
+// A bracket's partner is the first after it at which as many of its kind have closed as opened.
+fn is_in_brackets(cell: Str, at: Int) -> Bool {
+  ["()", "[]"].any(kind => {
+    for start in 0..at {
+      if cell[start] != kind[0] { continue }
+      for end in start..cell.size {
+        span = cell[start..end + 1]
+        if span.count(kind[..1]) > span.count(kind[1..]) { continue }
+        if end > at { return true }
+        break
+      }
+    }
+
+    false
+  })
+}
+
+test "a comma separates synonyms just when it isn't between a bracket and its partner" {
+  for cell in all_texts(["(", ")", "[", "]", ",", "a"], 7) {
+    var marked = copy cell.bytes
+    for at, byte in cell.bytes {
+      if byte == ',' and not is_in_brackets(cell, at) { marked[at] = '/' }
+    }
+
+    words = marked.utf8_lossy().split('/').filter(word => not word.is_empty()).join("/")
+    expect read_back("x\t{cell}") == if words.is_empty() { "" } else { "x={words}" }
+  }
+}
+
+test "brackets and their contents are letters, and only pair within a cell" {
+  expect read_back("x\t\"ö (é, b), c\"", ".") == "x=ö. .(.é.,. .b.)/c"
+  expect read_back("x (\ta, b)\ny\t(a, b\ny\tc, d)") == "x (=a/b) y=(a/b/c/d)"
+  expect read_back("x\t\{a, b}, <c, d>, （e, f）") == "x=\{a/b}/<c/d>/（e/f）"
+}
+
 test "case matters in a word, but not in a meaning" {
   expect read_back("Dog\thuNd\nDOG\thund") == "dog=huNd/hund"
 }
