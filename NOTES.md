@@ -63,10 +63,8 @@ None.
   usual warning and exit code 1.
 - In a matrix's names, white space is Unicode's White_Space, so it includes the no-break space. Names
   clash only if all their bytes come out the same, and not just the first ten.
-- A version of the program that reads or measures differently computes every pair again. It leaves
-  the earlier version's results in `.everypair`, unused.
-- A version from before corrections never sees or replaces one. It takes this version's other blocks
-  for damaged ones, and computes them again.
+- A version of the program that reads or measures differently computes every pair again, and every
+  correction too. It leaves the earlier version's results in `.everypair`, unused.
 - A damaged block of results gets a warning, and its pairs are outstanding again.
 - A worker works out which lists each block needs at the start of a round, and again if one of those
   turns out to be unusable or gone. An edit doesn't change that plan until the next round.

@@ -29,6 +29,12 @@ while they run. Only an edited list's own pairs are computed again. It runs on L
 A language is a UTF-8 file `NAME.tsv`. Each line has a meaning, a tab and a word. Synonyms have
 commas between them, or lines of their own. A line that begins with `#` is a comment.
 
+A comma between `(` and its `)`, or `[` and its `]`, is a letter, and doesn't separate synonyms. A
+closing bracket pairs with the nearest unclosed one of its kind before it in the cell, and a bracket
+with no partner protects nothing. **Brackets and their contents count as letters, so a note changes
+the distance:** `hund (male, old)` is 0.75 from `hund`, and only 0.5625 from `perro (big, old)`. To
+keep a note out of the distances, put it in a comment.
+
 A line whose two cells are `meaning` and `word`, in any case, is a header, and is skipped wherever it
 stands. No other header is recognized, so make any other a comment, or it will count as a meaning.
 

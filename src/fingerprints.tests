@@ -12,7 +12,7 @@ import ./score { Measure }
 import ./texts { all_texts }
 import ./word_list { Vocabulary }
 
-pub type SampleSet = characters | lines | words | measures | chance_levels
+pub type SampleSet = characters | lines | words | measures | chance_levels | notes
 
 pub fn SampleSet.fingerprint(self, measure: Measure) -> Text {
   var recorder = Recorder { measure, ruler: Ruler.new(), hash: Sha256.new() }
@@ -22,6 +22,7 @@ pub fn SampleSet.fingerprint(self, measure: Measure) -> Text {
     :words => recorder.add_words()
     :measures => recorder.add_measures()
     :chance_levels => recorder.add_chance_levels()
+    :notes => recorder.add_notes()
   }
 
   codec.hex(recorder.hash.digest()[..8])
@@ -158,4 +159,9 @@ fn lettered_list(changed: Int) -> Text {
   }
 
   list
+}
+
+// Every short mix of brackets and commas.
+fn Recorder.add_notes(edit self) {
+  for text in all_texts(["(", ")", "[", "]", ",", "a"], 6) { @add("x\t{text}", "x\ta,a") }
 }

@@ -245,7 +245,7 @@ test "a list whose lines end in CR alone isn't taken for one long comment" with 
 test "a damaged block is computed again" with scenarios {
   with_lists(() => {
     _ = output("work lists")
-    write_file("lists/.everypair/block-47.v3", "noise")
+    write_file("lists/.everypair/block-47.v4", "noise")
     run = run_command("work lists")
     expect run.stdout == "Compared 2 pairs in 1 block, and loaded 3 lists.\n"
     expect run.stderr.contains("is damaged") and run.exit_code == 0
@@ -294,6 +294,35 @@ test "no report shows a distance from an earlier way of reading the lists" with 
     expect output("table other --min-shared 1")
       == tabbed(["language A B", "A 0.000000 1.000000", "B 1.000000 0.000000"])
     expect read_file_bytes("other/.everypair/block-1b.v2") == saved
+  })
+}
+
+// A block that was saved, first plain and then corrected, by a version that cut words at the commas
+// in their notes and took XXX for a word. So it found both distances to be 0.
+const method_3_files: List<(Text, Text)> = [
+  (
+    "block-1b.v3",
+    "6ba3bc4f8110236282257fc0904142414183ba42257fc09083553e8ab72ce0e0000282d02520841f"
+      + "917b3e7c801c16761f78fd959119ccdcbe82d02520841fd453502e80310e4b1f3ceec51c7c0bbe20",
+  ),
+  (
+    "corrected-1b.v3",
+    "974595358110236282257fc0904142414183ba42257fc09083553e8ab72ce0c1d13a00000282d02520841f"
+      + "917b3e7c801c16761f78fd959119ccdcbe82d02520841fd453502e80310e4b1f3ceec51c7c0bbe20",
+  ),
+]
+
+test "nor does one show either distance from when notes were cut at their commas" with scenarios {
+  with_lists(() => {
+    write_file("other/A.tsv", "dog\thund (male, old)\ncat\tXXX")
+    write_file("other/B.tsv", "dog\tperro (big, old)\ncat\tXXX")
+    for (name, hex) in method_3_files {
+      write_file("other/.everypair/{name}", codec.from_hex(hex) else panic("it's hex"))
+    }
+
+    expect output("table other --min-shared 1{each("", " --corrected")}")
+      == tabbed(["language A B", "A 0.000000 outstanding", "B outstanding 0.000000"])
+    expect output("work other") == "Compared 1 pair in 1 block, and loaded 2 lists.\n"
   })
 }
 
@@ -724,12 +753,13 @@ const uncorrected_block =
   "83f3643c8110236282257fc0904142414183ba42257fc090828ab72ce01a5dfe060282d02520841f"
     + "e1eb400a6c0cce2a1f54371c1d48307e9282d02520841f916e5ed98c7995a71ff7eab6ca11577fdd"
 
-test "results from before there were corrections stay current, as plain ones" with scenarios {
+test "a block in the layout from before there were corrections is read as plain results"
+    with scenarios {
   with_lists(() => {
     write_file("other/A.tsv", "dog\thund\nsun\tsol")
     write_file("other/B.tsv", "dog\thond\nsun\tzon")
     saved = codec.from_hex(uncorrected_block) else panic("it's hex")
-    write_file("other/.everypair/block-1b.v3", saved)
+    write_file("other/.everypair/block-1b.v4", saved)
     expect output("work other") == nothing_to_do
     expect output("table other --min-shared 1")
       == tabbed(["language A B", "A 0.000000 0.458333", "B 0.458333 0.000000"])
@@ -738,13 +768,13 @@ test "results from before there were corrections stay current, as plain ones" wi
   })
 }
 
-test "a worker from that version can't replace a correction" with scenarios {
+test "a block's plain file never hides its corrections" with scenarios {
   with_lists(() => {
     write_file("other/A.tsv", "dog\thund\nsun\tsol")
     write_file("other/B.tsv", "dog\thond\nsun\tzon")
     _ = output("work other --corrected")
     saved = codec.from_hex(uncorrected_block) else panic("it's hex")
-    write_file("other/.everypair/block-1b.v3", saved)
+    write_file("other/.everypair/block-1b.v4", saved)
     expect output("work other --corrected") == nothing_to_do
   })
 }

@@ -14,7 +14,7 @@ import ./results { Results }
 // A revision only covers a list's bytes, so raise this whenever the same two files would get
 // another score. Each method has its own files, so that old and new workers don't undo each other's
 // work. A test in store.tests notices most such changes, and README.md says which it can't.
-const method = 3
+const method = 4
 
 pub type Store { folder: Path }
 
@@ -25,8 +25,8 @@ pub fn Store.new(lists_folder: Path) -> Store { Store { folder: "{lists_folder}/
 
 fn Store.results_file(self, block: Block) -> Path { "{@folder}/block-{block.name()}.v{method}" }
 
-// A block moves to this file for good when it gets its first correction. A worker from before there
-// were corrections may still be running, and it would take them for damage and replace them.
+// A block moves to this file for good when it gets its first correction. Its plain file stays as it
+// was, and isn't read again.
 fn Store.corrected_file(self, block: Block) -> Path {
   "{@folder}/corrected-{block.name()}.v{method}"
 }

@@ -39,7 +39,7 @@ pub fn Vocabulary.parse(edit self, contents: [u8]) -> WordList {
     key = unicode.name_key(name)
     if is_header(key, spellings) { continue }
     meaning = number_of(edit @meanings, key)
-    for spelling in spellings.split(',') {
+    for spelling in split_synonyms(spellings) {
       word = @parse_word(unicode.trim(spelling)) else continue
       if edit words.get(meaning) is some(synonyms) {
         synonyms.push(word)
@@ -105,6 +105,33 @@ fn spans_lines(cell: Str) -> Bool {
   content.chars.any(
     character => character is '\r' | '\u{b}' | '\u{c}' | '\u{85}' | '\u{2028}' | '\u{2029}'
   )
+}
+
+// A comma between a bracket and its partner is a letter. Whether a bracket has a partner isn't
+// known until that comes, so a closing bracket takes back the commas since its opening one.
+fn split_synonyms(cell: Str) -> List<Str> {
+  var separators = List<Int>(), open_round = List<Int>(), open_square = List<Int>()
+  for at, byte in cell.bytes {
+    match byte {
+      ',' => separators.push(at)
+      '(' => open_round.push(at)
+      '[' => open_square.push(at)
+      ')' | ']' => {
+        opened = (if byte == ')' { open_round.pop() } else { open_square.pop() }) else continue
+        separators.truncate(separators.partition_point(comma => comma < opened))
+      }
+      else => {}
+    }
+  }
+
+  var synonyms = List<Str>(), start = 0
+  for comma in separators {
+    synonyms.push(cell[start..comma])
+    start = comma + 1
+  }
+
+  synonyms.push(cell[start..])
+  synonyms
 }
 
 // Returns none for a gap. If "?" counted as a word, two lists' gaps would be a perfect match.

@@ -43,7 +43,7 @@ expect_same "$("$PROGRAM" table latin1 --phylip)" "$(printf '1\nFran\364\217\273
 echo 'A link that is planted among the results never lets a worker change a list.'
 mkdir original
 cp lists/Danish.tsv lists/Dutch.tsv original
-for name in block-48.v3 locks; do  # Danish and Dutch are in block 48.
+for name in block-48.v4 locks; do  # Danish and Dutch are in block 48.
   for kind in hard symbolic; do
     rm -rf planted
     cp -r original planted
@@ -66,13 +66,13 @@ cp -r original planted
 mkdir elsewhere
 ln -s ../elsewhere planted/.everypair
 "$PROGRAM" work planted > /dev/null
-expect_same "$(ls elsewhere | tr '\n' ' ')" 'block-48.v3 locks '
-ln -sf ../planted/Dutch.tsv elsewhere/block-48.v3
-ln -s Dutch.tsv planted/block-48.v3
+expect_same "$(ls elsewhere | tr '\n' ' ')" 'block-48.v4 locks '
+ln -sf ../planted/Dutch.tsv elsewhere/block-48.v4
+ln -s Dutch.tsv planted/block-48.v4
 for place in ../elsewhere .; do
   ln -sfn "$place" planted/.everypair
   code=0
   "$PROGRAM" work planted > /dev/null 2>&1 || code=$?
   expect_same "$code" 2
-  diff -r -x .everypair -x block-48.v3 original planted
+  diff -r -x .everypair -x block-48.v4 original planted
 done
