@@ -440,6 +440,28 @@ test "a comma in a note doesn't make different words identical" with scenarios {
   })
 }
 
+test "two missing words aren't a match, or a shared meaning" with scenarios {
+  with_lists(() => {
+    missing = each("XXX", "#NAME?")
+    (first, second) = ("dog\thund\ncat\t{missing}\n", "dog\tperro\ncat\t{missing}\n")
+    lists: [(Str, Str)] = [("A", first), ("B", second)]
+    expect neighbors_among(lists, "Compared 1 pair in 1 block, and loaded 2 lists.")
+      == ["A 1 B 1.000000 1 0", "B 1 A 1.000000 1 0"]
+  })
+}
+
+test "notes and missing words can be among synonyms" with scenarios {
+  with_lists(() => {
+    first = "dog\thund (male, old)\nfish\tvisk [n., pl.], fisk\nsun\tso(l, sun\ncat\tXXX\n"
+      + "moon\t#NAME?, mond\nstar\txxx\neye\t#N/A\n"
+    second = "dog\t\"perro (big, old)\"\nfish\tpez [n., pl.], fisch\nsun\tsun\ncat\tXXX\n"
+      + "moon\tluna, #NAME?\nstar\tXXXa\neye\tojo\n"
+    lists: [(Str, Str)] = [("A", first), ("B", second)]
+    expect neighbors_among(lists, "Compared 1 pair in 1 block, and loaded 2 lists.")
+      == ["A 1 B 0.519643 5 0", "B 1 A 0.519643 5 0"]
+  })
+}
+
 test "a header isn't a 20th shared meaning, and a name may begin with =" with scenarios {
   with_lists(() => {
     pata = List.filled_by(19, number => "m{number + 1}\tpata\n").join("")
