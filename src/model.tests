@@ -18,6 +18,8 @@ pub table Spelling | characters: Str | is_gap: Bool {
   suffix           | "-a"            | false
   dash             | "–"             | true
   unknown          | "??"            | true
+  asjp_gap         | "XXX"           | true
+  sheet_error      | "#N/A"          | true
 }
 
 pub type Lines = List<(Meaning, Spelling)>

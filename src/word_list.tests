@@ -91,6 +91,32 @@ test "a gap may be of any length, but has no space inside it" {
   expect read_back("x\t{gap_marks.repeat(20)}\ny\t? ?") == "y=? ?"
 }
 
+const placeholders = "XXX #N/A #NAME? #REF! #VALUE! #DIV/0! #NUM! #NULL!"
+
+test "ASJP's XXX and a spreadsheet's errors are gaps wherever a word can be, but not as meanings" {
+  for gap in placeholders.words() {
+    for cell in ["{gap}", "\u{a0}{gap} \r", quoted(gap), "{gap}\u{200e}", "{gap},{gap}, ?"] {
+      expect read_back("x\t{cell}") == ""
+    }
+
+    expect read_back("x\t{gap}, a, {gap} ,b,{gap}\nx\t{gap}") == "x=a/b"
+  }
+
+  expect read_back("XXX\ta") == "xxx=a"
+}
+
+test "a word that's only like one of them is still a word" {
+  for gap in placeholders.words() {
+    var words: List<Text> = [gap.lower_ascii(), "({gap})", "a (b, {gap}, c)", "{gap} {gap}"]
+    for at in 0..gap.size { words.push("{gap[..at]}{gap[at + 1..]}") }
+    for at in 0..=gap.size {
+      for extra in "aX#?!-".chars { words.push("{gap[..at]}{extra}{gap[at..]}") }
+    }
+
+    for word in words { expect read_back("x\t{word}") == "x={word}" }
+  }
+}
+
 test "a letter includes its marks, however they were typed" {
   expect read_back("hand\tma\u{303}o, m\u{e3}o", ".") == "hand=m.\u{e3}.o/m.\u{e3}.o"
   expect read_back("bread\tpɛ\u{303}, tʰa", ".") == "bread=p.ɛ\u{303}/t.ʰ.a"
