@@ -39,7 +39,9 @@ A line whose two cells are `meaning` and `word`, in any case, is a header, and i
 stands. No other header is recognized, so make any other a comment, or it will count as a meaning.
 
 A word that's empty, or made only of question marks and dashes (`-`, U+2010 to U+2015, U+2212), is a
-gap, also among synonyms. In `?a` or `-ka` they're letters.
+gap, also among synonyms. In `?a` or `-ka` they're letters. A word is a gap too if it's exactly
+ASJP's `XXX`, or a spreadsheet's `#N/A`, `#NAME?`, `#REF!`, `#VALUE!`, `#DIV/0!`, `#NUM!` or `#NULL!`.
+`xxx` and `XXXa` are words.
 
 A cell may be quoted, as a spreadsheet does it: apart from white space around it, it opens with `"`,
 closes with another, and has every `"` between them doubled. The outer two are dropped, each doubled

@@ -12,7 +12,7 @@ import ./score { Measure }
 import ./texts { all_texts }
 import ./word_list { Vocabulary }
 
-pub type SampleSet = characters | lines | words | measures | chance_levels | notes
+pub type SampleSet = characters | lines | words | measures | chance_levels | notes | placeholders
 
 pub fn SampleSet.fingerprint(self, measure: Measure) -> Text {
   var recorder = Recorder { measure, ruler: Ruler.new(), hash: Sha256.new() }
@@ -23,6 +23,7 @@ pub fn SampleSet.fingerprint(self, measure: Measure) -> Text {
     :measures => recorder.add_measures()
     :chance_levels => recorder.add_chance_levels()
     :notes => recorder.add_notes()
+    :placeholders => recorder.add_placeholders()
   }
 
   codec.hex(recorder.hash.digest()[..8])
@@ -164,4 +165,15 @@ fn lettered_list(changed: Int) -> Text {
 // Every short mix of brackets and commas.
 fn Recorder.add_notes(edit self) {
   for text in all_texts(["(", ")", "[", "]", ",", "a"], 6) { @add("x\t{text}", "x\ta,a") }
+}
+
+// Those that are gaps, and others that a later version might add.
+const likely_placeholders = "XXX #N/A #NAME? #REF! #VALUE! #DIV/0! #NUM! #NULL! "
+  + "XX XXXX #n/a #NAME #SPILL! #CALC! #ERROR! #NV #WERT! Err:502 ###"
+
+fn Recorder.add_placeholders(edit self) {
+  for word in likely_placeholders.words() {
+    @add_in_each_place(word)
+    @add("x\ta, {word}", "x\t{word}, b")
+  }
 }

@@ -77,8 +77,8 @@ table recorded_fingerprints(saved_by: Int, measure: Measure) -> Str {
   2 | :plain     => "61253c90cdcec2ab 502a757ef04f7df7 b6925a68ded3c929 d2d2e9a6e69a7491"
   3 | :plain     => "8e58ad4a270daca0 6a21469cd91ff013 08857d7f7d113eb0 d2d2e9a6e69a7491 87767e15123af85a"
   3 | :corrected => "605579cdd9f8b50b 09929932ac942db7 91a5da49ac622e18 67b74d6812312390 0d4fd04eba2b9188"
-  4 | :plain     => "8e58ad4a270daca0 6a21469cd91ff013 08857d7f7d113eb0 d2d2e9a6e69a7491 87767e15123af85a fda01eef56e5a2e5"
-  4 | :corrected => "605579cdd9f8b50b 09929932ac942db7 91a5da49ac622e18 67b74d6812312390 0d4fd04eba2b9188 2ee8d1b43fc243a3"
+  4 | :plain     => "8e58ad4a270daca0 6a21469cd91ff013 0c29cec5b43a2899 d2d2e9a6e69a7491 87767e15123af85a fda01eef56e5a2e5 44eac8c28cd79227"
+  4 | :corrected => "605579cdd9f8b50b 09929932ac942db7 add8ce56120e68e5 67b74d6812312390 0d4fd04eba2b9188 2ee8d1b43fc243a3 bed2ee7ede9e49d7"
   _ | _          => "none yet"
 }
 

@@ -136,7 +136,7 @@ fn split_synonyms(cell: Str) -> List<Str> {
 
 // Returns none for a gap. If "?" counted as a word, two lists' gaps would be a perfect match.
 fn Vocabulary.parse_word(edit self, spelling: Str) -> Word? {
-  if spelling.chars.all(is_gap_mark) { return none }
+  if spelling.chars.all(is_gap_mark) or is_placeholder(spelling) { return none }
   composed = unicode.nfc(spelling)
   split_letters(composed).map(letter => number_of(edit @letters, letter))
 }
@@ -144,6 +144,11 @@ fn Vocabulary.parse_word(edit self, spelling: Str) -> Word? {
 // A question mark or a dash.
 fn is_gap_mark(character: Char) -> Bool {
   character is '?' | '-' | '\u{2010}'..='\u{2015}' | '\u{2212}'
+}
+
+// ASJP's mark for a missing word, or what a spreadsheet shows for a formula that failed.
+fn is_placeholder(spelling: Str) -> Bool {
+  spelling is "XXX" | "#N/A" | "#NAME?" | "#REF!" | "#VALUE!" | "#DIV/0!" | "#NUM!" | "#NULL!"
 }
 
 // A letter is a character with its combining marks. A grapheme won't do, since that can be a whole
