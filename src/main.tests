@@ -1002,6 +1002,58 @@ fn without_correction() -> Set<Text> {
   Set.of(rows.map(cells => "{cells[0]} {cells[1]}"))
 }
 
+test "saving an unchanged list slowly, under a watcher, costs no correction" with scenarios {
+  with_lists(() => {
+    write_file("lists/Dutch.tsv", corrected)
+    _ = output("work lists --corrected")
+    worker = start_command("work {lists_by(is_corrected: each(false, true))} --watch")
+    for contents in ["", corrected] {
+      wait(500ms)
+      write_file("lists/Dutch.tsv", contents)
+    }
+
+    wait(5s)
+    expect without_correction().is_empty()
+    expect worker.stdout() == nothing_to_do
+    expect worker.stderr() == "everypair: Dutch.tsv: the file is empty\n"
+  })
+}
+
+test "an empty list is unusable, and a half-written one costs no correction" with scenarios {
+  with_lists(() => {
+    whole = "dog\tpata\nsun\ttaka\neye\tkapa\n"
+    write_file("other/A.tsv", whole)
+    write_file("other/B.tsv", "dog\tpfot, hund\nsun\ttag\neye\tkopf\n")
+    write_file("other/C.tsv", "dog\tkaka\nsun\ttata\neye\tpapa\n")
+    expect output("work other --corrected") == "Compared 3 pairs in 3 blocks, and loaded 3 lists.\n"
+
+    write_file("other/A.tsv", "")
+    expect run_command("outstanding other") == CommandResult {
+      exit_code: 1,
+      stdout: tabbed(["first second reason claimed", "A B unusable no", "A C unusable no"]),
+      stderr: "everypair: A.tsv: the file is empty\n",
+    }
+
+    write_file("other/A.tsv", "dog\tpata\nsun\tta")
+    expect output("work other") == "Compared 2 pairs in 2 blocks, and loaded 3 lists.\n"
+
+    write_file("other/A.tsv", whole)
+    expect output("table other --corrected --min-shared 1") == tabbed([
+      "language A B C",
+      "A 0.000000 0.636364 1.000000",
+      "B 0.636364 0.000000 0.900000",
+      "C 1.000000 0.900000 0.000000",
+    ])
+
+    expect output("table other --min-shared 1") == tabbed([
+      "language A B C",
+      "A 0.000000 0.583333 0.333333",
+      "B 0.583333 0.000000 0.750000",
+      "C 0.333333 0.750000 0.000000",
+    ])
+  })
+}
+
 test "an undo at any moment of a worker's run never costs a correction that it made current"
     with scenarios {
   run_as_written()
