@@ -1099,6 +1099,29 @@ test "nor does putting back a list that was moved away" with scenarios {
   })
 }
 
+test "a list that's put back keeps its stale corrections too" with scenarios {
+  run_as_written()
+  with_lists(() => {
+    _ = output("work lists --corrected")
+    swedish = read_file("lists/Swedish.tsv") else panic("it's there")
+    remove_file("lists/Swedish.tsv")
+    write_file("lists/Danish.tsv", "dog\thund")
+    half_written = each("", "dog\thu")
+    (_, dropped) = interrupted(
+      () => run_command("work lists"),
+      _ => {
+        write_file("lists/Swedish.tsv", swedish)
+        dropped = without_correction()
+        write_file("lists/Swedish.tsv", half_written)
+        dropped
+      },
+    ) else return
+
+    write_file("lists/Swedish.tsv", swedish)
+    expect dropped.has_all(without_correction())
+  })
+}
+
 test "workers race an edit, and any of them may be killed" with scenarios {
   with_lists(() => {
     _ = output("work lists")
@@ -1400,6 +1423,7 @@ type Step =
   | restyle(Language, Style)
   | toggle_comment(Language)
   | toggle_mistake(Language)
+  | empty(Language)
   | remove(Language)
   | rename(from: Language, to: Language)
   | undo  // Puts back the file that was changed last, and then the one before.
@@ -1438,6 +1462,7 @@ fn Folder.take_step(edit self, step: Step) {
     :toggle_mistake(language) => if @model.draft(language) is some(draft) {
       @change(language, Draft { ..draft, has_mistake: not draft.has_mistake })
     }
+    :empty(language) => @change(language, Draft.empty())
     :remove(language) => @change(language, none)
     :rename(from, to) => if @model.draft(from) is some(draft) {
       @change(from, none)
@@ -1538,6 +1563,7 @@ test "so they do when a change is undone, whether or not a worker ran in between
     :write(:dutch, first_lists[1]),
     :toggle_comment(:danish),
     :toggle_mistake(:danish),
+    :empty(:danish),
     :remove(:danish),
     :rename(:danish, :swedish),
     :rename(:german, :dutch),
@@ -1547,6 +1573,15 @@ test "so they do when a change is undone, whether or not a worker ran in between
   correcting: List<Step> = each([], [:work_corrected])
   steps = correcting + [change] + meanwhile + [:undo, :undo, :undo, :work] + correcting
   expect_same_as_model(first_lists, steps, 1, 2)
+}
+
+test "so they do when many edits and plain runs are undone" with scenarios {
+  run_as_written()
+  lines: Lines = [(:dog, :ab), (:sun, :abc)]
+  var steps: List<Step> = [:work_corrected]
+  edits: List<Step> = [:toggle_comment(:danish), :write(:dutch, []), :write(:danish, [(:dog, :a)])]
+  for change in edits + [:undo, :undo, :undo] { steps += [change, :work] }
+  expect_same_as_model([lines, lines, lines, lines], steps + [:work_corrected], 1, 2)
 }
 
 test "so they do when a list with a mistake has no other to be compared with" with scenarios {

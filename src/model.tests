@@ -27,13 +27,15 @@ pub type Lines = List<(Meaning, Spelling)>
 // How a list was saved. That changes its bytes, and never its distances.
 pub data Style { is_quoted: Bool = false, has_header: Bool = false, is_pasted: Bool = false }
 
-// Two drafts are equal just when their bytes are.
 pub data Draft {
   lines: Lines,
   style: Style = Style {},
   has_comment: Bool = false,
   has_mistake: Bool = false,
+  has_blank_row: Bool = true,  // It shows the style even if there's no other row.
 }
+
+pub fn Draft.empty() -> Draft { Draft { lines: [], has_blank_row: false } }
 
 fn Style.line(self, cells: [Str]) -> Text {
   quote = if @is_quoted { `"` } else { "" }
@@ -46,14 +48,21 @@ pub fn Draft.contents(self) -> Text {
   if @style.has_header { text.add(@style.line(["Meaning", "Word"])) }
   if @has_comment { text.add(@style.line(["# checked"])) }
   for (meaning, word) in @lines { text.add(@style.line([meaning.name, word.characters])) }
-  text + @style.line(["", ""])  // This blank row shows the style even if there's no other.
+  if @has_blank_row { text.add(@style.line(["", ""])) }
+  text
 }
 
-// A pair's languages are in order, and so are the drafts that were last compared for it.
+// Returns what follows the file's name in a warning, or none if the list is usable.
+fn Draft.problem(self) -> Str? {
+  if @contents().is_empty() { return ": the file is empty" }
+  if @has_mistake { ":1: expected a meaning, a tab and a word" } else { none }
+}
+
+// A pair's languages are in order, and so are the contents that were last compared and corrected.
 pub type Model {
   drafts: Map<Language, Draft> = Map(),
-  compared: Map<(Language, Language), (Draft, Draft)> = Map(),
-  was_corrected: Map<(Language, Language), Bool> = Map(),
+  compared: Map<(Language, Language), (Text, Text)> = Map(),
+  corrected: Map<(Language, Language), (Text, Text)> = Map(),
 }
 
 type Cell = measured(millionths: Int, shared: Int) | incomparable | outstanding(Text)
@@ -86,8 +95,9 @@ pub fn Model.work(edit self, corrected: Bool) -> Int {
       is :outstanding("new" | "stale" | "uncorrected")
   )
   for (first, second) in due {
-    @compared[(first, second)] = (@drafts[first], @drafts[second])
-    @was_corrected[(first, second)] = corrected
+    contents = (@drafts[first].contents(), @drafts[second].contents())
+    @compared[(first, second)] = contents
+    if corrected { @corrected[(first, second)] = contents }
   }
 
   // A removed language's results go when their blocks are saved.
@@ -96,6 +106,7 @@ pub fn Model.work(edit self, corrected: Bool) -> Int {
     present.has(pair) or not due.any(other => block_of(other) == block_of(pair))
   })
 
+  @corrected.retain((pair, _) => @compared.has(pair))
   due.size
 }
 
@@ -133,10 +144,13 @@ fn chance_level(first: Lines, second: Lines) -> F64? {
 fn Model.cell(self, one: Language, other: Language, min_shared: Int, corrected: Bool) -> Cell {
   pair = if Int(one) < Int(other) { (one, other) } else { (other, one) }
   (first, second) = (@drafts[pair.0], @drafts[pair.1])
-  if first.has_mistake or second.has_mistake { return :outstanding("unusable") }
+  if (first.problem() else second.problem()) is not none { return :outstanding("unusable") }
   if not @compared.has(pair) { return :outstanding("new") }
-  if @compared[pair] != (first, second) { return :outstanding("stale") }
-  if corrected and not @was_corrected[pair] { return :outstanding("uncorrected") }
+  contents = (first.contents(), second.contents())
+  if @corrected.get(pair) != contents {
+    if @compared[pair] != contents { return :outstanding("stale") }
+    if corrected { return :outstanding("uncorrected") }
+  }
 
   distances = Meaning.all.filter_map(it => closest(first.lines, it, second.lines, it))
   if distances.size < min_shared { return :incomparable }
@@ -242,6 +256,7 @@ pub fn Model.status(self, min_shared: Int, corrected: Bool) -> Text {
 }
 
 pub fn Model.warnings(self) -> Text {
-  unusable = @languages().filter(language => @drafts[language].has_mistake)
-  unusable.map(it => "everypair: {it.title}.tsv:1: expected a meaning, a tab and a word\n").join("")
+  @languages()
+    .filter_map(it => @drafts[it].problem().map(problem => "everypair: {it.title}.tsv{problem}\n"))
+    .join("")
 }

@@ -198,6 +198,21 @@ fn Worker.try_block(edit self, block: Block) -> Bool {
       }
   }
 
+  // A plain worker keeps every correction of two lists that are still there, whichever contents
+  // would make it current.
+  claim before LockedBlock.save(_, saving) {
+    last Store.read(_, _) returned saved
+      and last Shelf.languages(_) returned present
+      and every pair: Pair, some_day: Revisions {
+        if old @measure is :plain
+            and present.has(pair.first)
+            and present.has(pair.second)
+            and saved.is_done(pair, some_day, :corrected) {
+          saving.standing(pair, some_day) == saved.standing(pair, some_day)
+        }
+      }
+  }
+
   // It saves them before it takes another block, so a kill loses only this one.
   claim if succeeds {
     after Results.compute returned _ { LockedBlock.save returned _ }
