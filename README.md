@@ -35,6 +35,9 @@ with no partner protects nothing. **Brackets and their contents count as letters
 the distance:** `hund (male, old)` is 0.75 from `hund`, and only 0.5625 from `perro (big, old)`. To
 keep a note out of the distances, put it in a comment.
 
+A file of no bytes is an unusable list, since it's probably being saved. Nothing is computed from it,
+and its results are kept. A file of only comments or blank lines is usable.
+
 A line whose two cells are `meaning` and `word`, in any case, is a header, and is skipped wherever it
 stands. No other header is recognized, so make any other a comment, or it will count as a meaning.
 

@@ -501,7 +501,7 @@ test "the invisible characters in pasted text don't change a distance" with scen
 
 test "a name can't break the table's columns" with scenarios {
   with_lists(() => {
-    write_file("other/a\tb.tsv", "")
+    write_file("other/a\tb.tsv", "\n")
     expect output("table other") == "language\t\"a\tb\"\n\"a\tb\"\t0.000000\n"
   })
 }

@@ -14,6 +14,7 @@ type State =
   | loaded(Edition)
   | mistaken(Revision, Mistake)
   | unreadable(FsError)
+  | empty
 
 // The stat is from just before the file was read.
 type Entry { stat: io.Stat?, state: State }
@@ -96,19 +97,28 @@ fn Shelf.examine(edit self, language: Str) {
   }
 }
 
-// If the file can't be read, this records why. One bad list mustn't hold up all the others.
+// If the file is empty or can't be read, this records that. One bad list mustn't hold up the
+// others.
 fn Shelf.read(edit self, language: Str) -> (io.Stat, List<u8>)? {
   claim every other: Text {
     if (old self).knows(other) { @knows(other) }
   }
 
-  read_regular_file(@file(language)) catch e {
+  (stat, contents) = read_regular_file(@file(language)) catch e {
     @entries[language] = Entry { stat: none, state: :unreadable(e.reason) }
-    none
+    return none
   }
+
+  // It's most likely in the middle of being saved.
+  if contents.is_empty() {
+    @entries[language] = Entry { stat: none, state: :empty }
+    return none
+  }
+
+  (stat, contents)
 }
 
-fn read_regular_file(file: Path) -> (io.Stat, List<u8>)? {
+fn read_regular_file(file: Path) -> (io.Stat, List<u8>) {
   stat = io.stat(file) else fail io.error(file, :missing)
   if stat.kind is :folder { fail io.error(file, :is_folder) }
   if stat.kind is not :file { fail io.error(file, :not_file) }  // A pipe would block forever.
@@ -119,7 +129,7 @@ fn State.revision(self) -> Revision? {
   match self {
     :unloaded(revision) | :mistaken(revision, _) => revision
     :loaded(edition) => edition.revision
-    :unreadable(_) => none
+    :unreadable(_) | :empty => none
   }
 }
 
@@ -149,7 +159,7 @@ pub fn Shelf.revisions(self) -> Revisions {
     match entry.state {
       :unloaded(revision) => revisions[language] = revision
       :loaded(edition) => revisions[language] = edition.revision
-      :mistaken(_, _) | :unreadable(_) => {}
+      :mistaken(_, _) | :unreadable(_) | :empty => {}
     }
   }
 
@@ -178,6 +188,7 @@ pub fn Shelf.problems(self) -> List<Text> {
   @languages().filter_map(language => match @entries[language].state {
     :mistaken(_, mistake) => "{language}{extension}:{mistake.line_number}: {mistake.kind.message}"
     :unreadable(reason) => "{language}{extension}: {reason}"
+    :empty => "{language}{extension}: the file is empty"
     :unloaded(_) | :loaded(_) => none
   })
 }

@@ -80,3 +80,17 @@ test "an unusable list is reported and has no revision, until it's mended" {
   shelf.load("Dutch")
   expect shelf.problems() == []
 }
+
+test "a file of no bytes is unusable, but one of only comments or blank lines isn't" {
+  var shelf = surveyed()
+  contents = each("", "\n", " ", "\u{feff}", "# to do\n")
+  io.save("lists/Dutch.tsv", contents)
+  if each(true, false) { shelf.survey() }
+  shelf.load("Dutch")
+  if contents.is_empty() {
+    expect shelf.problems() == ["Dutch.tsv: the file is empty"]
+    expect shelf.languages().has("Dutch") and not shelf.revisions().has("Dutch")
+  } else {
+    expect shelf.problems() == [] and shelf.loaded().has("Dutch")
+  }
+}
