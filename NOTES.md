@@ -6,7 +6,8 @@ None.
 ## Rules that must always hold
 1. A pair of languages never has two current results, whichever way round I name it.
 2. Editing a list makes all of its own pairs stale, and no others. That includes a result that a
-   worker was still computing when I saved.
+   worker was still computing when I saved. The exception is an edit back to bytes that a pair still
+   has a result from.
 3. A pair with too few shared meanings is marked incomparable. It never gets a distance, and never
    counts as a neighbor.
 4. No two workers hold the same block, and a current result isn't computed again, except to give it a
@@ -21,7 +22,8 @@ None.
 10. No report shows a distance that an earlier way of reading my lists gave.
 11. A corrected distance is the plain distance over the chance level, both from the two lists as they
     are now. No report gives one kind of distance in place of the other.
-12. No worker, plain or corrected, loses a current correction or computes one again.
+12. No worker, plain or corrected, loses a current correction or computes one again. A plain worker
+    never costs me a correction of two lists that are still in the folder, even a stale one.
 13. A pair with no chance level, or one of 0, never gets a corrected distance or counts as a corrected
     neighbor.
 14. A PHYLIP matrix that's printed is square, has only numbers after its names, and gives a pair the
@@ -32,7 +34,8 @@ None.
 - A pair needs 20 shared meanings, unless a report is given `--min-shared`.
 - Each edit distance is divided by the longer word's length, and these are averaged over the shared
   meanings. Of synonyms, the closest count.
-- Only `work --corrected` computes corrections. A plain worker that redoes a pair leaves it with none.
+- Only `work --corrected` computes corrections. A pair keeps its latest correction, and the latest
+  plain result since then.
 - In a corrected report, a current result with no correction is outstanding, as `uncorrected`, however
   few meanings it shares. A stale one is `stale`, whether or not it had a correction.
 - A letter is a character with its combining marks. So `ã` is one, and `tʰ` is two. The conjunct
@@ -46,7 +49,7 @@ None.
   mended. Its first mistake is reported.
 - Lines end in LF or CR LF. Any other line break, such as a CR alone, is a mistake if more of its
   cell follows.
-- Undoing an edit makes the old results current again, unless a worker has replaced them. A
+- Undoing an edit makes the old results current again, unless a worker has replaced them. A corrected
   worker that hasn't yet saved its block keeps a correction that the undo made current.
 - Renaming a list makes it a new language. A removed language leaves the reports at once, and its
   results leave the disk when their blocks are next saved.

@@ -77,7 +77,13 @@ On the machine it was written on, one worker takes about 3¾ minutes and 25 MB f
 meanings, where plain `work` takes 2 s. That's with one word of 3 to 9 letters for each meaning. The
 time grows with the square of the number of meanings, and with synonyms. Both kinds of worker may run
 at once. An edit makes both of a pair's distances stale, and if a plain worker redoes the pair, it
-has no correction until a corrected worker does too.
+has no current correction until a corrected worker does too.
+
+A plain worker never discards a pair's latest correction, even a stale one, unless a list of that
+pair was removed. Whenever both lists again have the bytes that it came from, the pair has both
+distances at once, however many edits and plain runs came between. **A corrected worker does replace
+it, even from a half-written list.** So while one is running, have a slow script write to a hidden
+file, and then rename that.
 
 With `--corrected`, each of the four reports goes by corrected results alone, and a pair that has
 only a plain result is outstanding, as `uncorrected`. Without it, they always give plain distances.

@@ -1064,17 +1064,19 @@ test "an undo at any moment of a worker's run never costs a correction that it m
     expected = output("table lists --corrected --min-shared 1")
     write_file("lists/Dutch.tsv", corrected.replace("hund", "hond"))
     is_corrected = each(false, true)
-    (summary, replaced) = interrupted(
+    (summary, (saved, replaced)) = interrupted(
       () => output("work {lists_by(is_corrected)}"),
       _ => {
+        saved = 3 - outstanding_count()
         correct_dutch(keeps_time: true)
-        without_correction()
+        (saved, without_correction())
       },
     ) else return
 
     // It may have had a block of two pairs in hand.
-    expect pairs_compared(summary) <= 2 * replaced.size + 2
-    if not is_corrected { expect replaced.has_all(without_correction()) }
+    expect pairs_compared(summary) <= 2 * saved + 2
+    expect replaced.size == if is_corrected { saved } else { 0 }
+    if not is_corrected { expect without_correction().is_empty() }
     expect pairs_compared(output("work lists --corrected")) <= replaced.size
     expect output("table lists --corrected --min-shared 1") == expected
   })

@@ -12,10 +12,22 @@ import ./score { Measure, Score }
 // The revision that each language's list is at now.
 pub type Revisions = Map<Text, Revision>
 
-data Tagged { first: Revision, second: Revision, score: Score }
+pub data Tagged { first: Revision, second: Revision, score: Score }
 
-// A pair is a key, so it has at most one result.
-pub type Results { by_pair: Map<Pair, Tagged> = Map() }
+fn Tagged.is_from(self, first: Revision?, second: Revision?) -> Bool {
+  first == @first and second == @second
+}
+
+// `by_pair` has each pair's latest result. A correction is slow to compute, so one that a plain
+// result replaces is set aside, in case its lists get their old contents back.
+pub type Results { by_pair: Map<Pair, Tagged> = Map(), set_aside: Map<Pair, Tagged> = Map() }
+  // A pair's two results are from different contents, so they're never both current.
+  claim every pair, earlier in @set_aside {
+    @by_pair.get(pair) is some(latest)
+      and (latest.first != earlier.first or latest.second != earlier.second)
+      and earlier.score.has(:corrected)
+      and not latest.score.has(:corrected)
+  }
 
 pub Results is Bytes { is_saved = true }
 
@@ -25,17 +37,36 @@ pub fn Results.new() -> Results { Results {} }
 
 pub fn Results.standing(self, pair: Pair, revisions: Revisions) -> Standing {
   claim (result is :new) == not @by_pair.has(pair)
-  claim if @by_pair.get(pair) is some(saved) {
-    (result is :current(_))
-      == (revisions.get(pair.first) == saved.first and revisions.get(pair.second) == saved.second)
+
+  // Just one saved result is from the lists as they are, and that's the answer, or else none is.
+  spec latest = score_if_current(@by_pair.get(pair), pair, revisions)
+  spec earlier = score_if_current(@set_aside.get(pair), pair, revisions)
+  claim if result is :current(found) {
+    (latest == found and earlier is none) or (latest is none and earlier == found)
+  } else {
+    latest is none and earlier is none
   }
 
-  claim if result is :current(found) { found == @by_pair[pair].score }
-
+  (first, second) = (revisions.get(pair.first), revisions.get(pair.second))
   tagged = @by_pair.get(pair) else return :new
-  if revisions.get(pair.first) != tagged.first { return :stale }
-  if revisions.get(pair.second) != tagged.second { return :stale }
-  :current(tagged.score)
+  if tagged.is_from(first, second) { return :current(tagged.score) }
+  kept = @set_aside.get(pair) else return :stale
+  if kept.is_from(first, second) { :current(kept.score) } else { :stale }
+}
+
+spec fn score_if_current(saved: Tagged?, pair: Pair, now: Revisions) -> Score? {
+  tagged = saved else return none
+  if now.get(pair.first) == tagged.first and now.get(pair.second) == tagged.second {
+    tagged.score
+  } else {
+    none
+  }
+}
+
+// Returns the pair's latest corrected result, current or not.
+pub fn Results.correction(self, pair: Pair) -> Tagged? {
+  latest = try @by_pair.get(pair)
+  if latest.score.has(:corrected) { latest } else { @set_aside.get(pair) }
 }
 
 pub fn Results.is_current(self, pair: Pair, revisions: Revisions) -> Bool {
@@ -73,8 +104,19 @@ pub fn Results.disputed(self, believed: Revisions) -> Set<Text> {
     }
   }
 
+  disputed_in(@by_pair, believed).union(disputed_in(@set_aside, believed))
+}
+
+fn disputed_in(results: Map<Pair, Tagged>, believed: Revisions) -> Set<Text> {
+  claim every pair: Pair {
+    if results.get(pair) is some(tagged) {
+      (result.has(pair.first) or believed.get(pair.first) == tagged.first)
+        and (result.has(pair.second) or believed.get(pair.second) == tagged.second)
+    }
+  }
+
   var languages = Set<Text>()
-  for pair, tagged in @by_pair {
+  for pair, tagged in results {
     if believed.get(pair.first) != tagged.first { _ = languages.add(pair.first) }
     if believed.get(pair.second) != tagged.second { _ = languages.add(pair.second) }
   }
@@ -82,7 +124,7 @@ pub fn Results.disputed(self, believed: Revisions) -> Set<Text> {
   languages
 }
 
-// Compares the lists of the pair's first and second languages, and replaces the pair's result.
+// Compares the lists of the pair's first and second languages, and makes that its latest result.
 pub fn Results.compute(
   edit self,
   edit ruler: Ruler,
@@ -91,21 +133,30 @@ pub fn Results.compute(
   second: Edition,
   measure: Measure,
 ) {
-  // The lists may have been edited while this ran. Whatever they're at by then, the result is
-  // current only if it's the revisions that were compared.
-  claim every now: Revisions {
-    @is_current(pair, now)
-      == (now.get(pair.first) == first.revision and now.get(pair.second) == second.revision)
-  }
+  require not (@correction(pair) is some(saved) and saved.is_from(first.revision, second.revision))
 
+  // The lists may have been edited while this ran. Whatever they're at by then, the new result is
+  // current only if it's the revisions that were compared. At any others, the pair has just the
+  // correction that it had, unless this is a new one.
   claim every now: Revisions {
-    if @standing(pair, now) is :current(saved) {
-      saved.is_of(first.list, second.list) and saved.has(:corrected) == (measure is :corrected)
+    if now.get(pair.first) == first.revision and now.get(pair.second) == second.revision {
+      @standing(pair, now) is :current(saved)
+        and saved.is_of(first.list, second.list)
+        and saved.has(:corrected) == (measure is :corrected)
+    } else if measure is :plain and (old self).is_done(pair, now, :corrected) {
+      @standing(pair, now) == (old self).standing(pair, now)
+    } else {
+      @standing(pair, now) is :stale
     }
   }
 
-  claim every other: Pair {
-    other == pair or @by_pair.get(other) == (old @by_pair).get(other)
+  claim if measure is :plain { @correction(pair) == (old self).correction(pair) }
+  claim every other: Pair { other == pair or @agrees_on(other, old self) }
+
+  if measure is :corrected {
+    _ = @set_aside.swap_remove(pair)
+  } else if @correction(pair) is some(earlier) {
+    @set_aside[pair] = earlier
   }
 
   @by_pair[pair] = Tagged {
@@ -115,69 +166,101 @@ pub fn Results.compute(
   }
 }
 
+pub spec fn Results.agrees_on(self, pair: Pair, other: Results) -> Bool {
+  @by_pair.get(pair) == other.by_pair.get(pair)
+    and @set_aside.get(pair) == other.set_aside.get(pair)
+}
+
 // Drops the results of languages that have been removed.
 pub fn Results.keep_only(edit self, languages: Set<Text>) {
   claim every pair: Pair {
     if languages.has(pair.first) and languages.has(pair.second) {
-      @by_pair.get(pair) == (old @by_pair).get(pair)
+      @agrees_on(pair, old self)
     } else {
       not @by_pair.has(pair)
     }
   }
 
   @by_pair.retain((pair, _) => languages.has(pair.first) and languages.has(pair.second))
+  @set_aside.retain((pair, _) => languages.has(pair.first) and languages.has(pair.second))
 }
 
 pub fn Results.is_empty(self) -> Bool { @by_pair.is_empty() }
 
 pub fn Results.has_corrections(self) -> Bool {
-  @by_pair.any((_, tagged) => tagged.score.has(:corrected))
+  not @set_aside.is_empty() or @by_pair.any((_, tagged) => tagged.score.has(:corrected))
 }
 
 // Returns the corrected results that undoing an edit or a removal could make current again.
 pub fn Results.stale_corrections(self, revisions: Revisions) -> Results {
   claim every pair: Pair {
-    if @by_pair.get(pair) is some(tagged)
-        and tagged.score.has(:corrected)
-        and not @is_current(pair, revisions) {
+    if @correction(pair) is some(tagged) and not @is_done(pair, revisions, :corrected) {
       result.by_pair.get(pair) == tagged
     } else {
       not result.by_pair.has(pair)
     }
   }
 
-  var stale = Results.new()
-  for pair, tagged in @by_pair {
-    if tagged.score.has(:corrected) and not @is_current(pair, revisions) {
-      stale.by_pair[pair] = tagged
+  var stale = Map<Pair, Tagged>()
+  for pair, _ in @by_pair {
+    if @correction(pair) is some(tagged) and not @is_done(pair, revisions, :corrected) {
+      stale[pair] = tagged
     }
   }
 
-  stale
+  Results { by_pair: stale }
 }
 
-// Puts back those of the earlier results that are current. Returns whether that changed anything.
-pub fn Results.restore(edit self, earlier: Results, revisions: Revisions) -> Bool {
+// Puts back each earlier correction that's current again, or that was dropped for a language that
+// has come back. Returns whether that changed anything.
+pub fn Results.restore(
+  edit self,
+  earlier: Results,
+  revisions: Revisions,
+  languages: Set<Text>,
+) -> Bool {
   claim every pair: Pair {
-    @by_pair.get(pair)
-      == if earlier.is_current(pair, revisions) {
-        earlier.by_pair.get(pair)
-      } else {
-        (old @by_pair).get(pair)
-      }
+    if (old self).needs_back(pair, earlier, revisions, languages) {
+      @correction(pair) == earlier.correction(pair)
+    } else {
+      @agrees_on(pair, old self)
+    }
   }
 
   claim result or identical(self, old self)
 
   var has_changed = false
-  for pair, tagged in earlier.by_pair {
-    if earlier.is_current(pair, revisions) and @by_pair.get(pair) != tagged {
+  for pair, _ in earlier.by_pair {
+    invariant every other: Pair {
+      if not _rest.has(other) and (old self).needs_back(other, earlier, revisions, languages) {
+        @correction(other) == earlier.correction(other)
+      } else {
+        @agrees_on(other, old self)
+      }
+    }
+
+    if @needs_back(pair, earlier, revisions, languages)
+        and earlier.correction(pair) is some(tagged) {
+      _ = @set_aside.swap_remove(pair)
       @by_pair[pair] = tagged
       has_changed = true
     }
   }
 
   has_changed
+}
+
+fn Results.needs_back(
+  self,
+  pair: Pair,
+  earlier: Results,
+  revisions: Revisions,
+  languages: Set<Text>,
+) -> Bool {
+  tagged = earlier.correction(pair) else return false
+  if @correction(pair) == tagged { return false }
+  tagged.is_from(revisions.get(pair.first), revisions.get(pair.second))
+    or (not @by_pair.has(pair) and languages.has(pair.first) and languages.has(pair.second))
 }
 
 pub proof fn an_edit_makes_exactly_its_own_pairs_stale(
@@ -190,8 +273,13 @@ pub proof fn an_edit_makes_exactly_its_own_pairs_stale(
   require after.get(edited) != before.get(edited)
   require every other: Text { other == edited or after.get(other) == before.get(other) }
 
+  // The exception is an edit that goes back to the contents of the pair's other result.
   claim if pair.has(edited) and results.is_current(pair, before) {
     results.standing(pair, after) is :stale
+      or (score_if_current(results.by_pair.get(pair), pair, before) is not none
+        and score_if_current(results.set_aside.get(pair), pair, after) is not none)
+      or (score_if_current(results.set_aside.get(pair), pair, before) is not none
+        and score_if_current(results.by_pair.get(pair), pair, after) is not none)
   }
 
   claim if not pair.has(edited) {

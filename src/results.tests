@@ -68,6 +68,22 @@ test "a new result replaces the old one, whichever way round the pair is named" 
   expect not results.is_current(pair_of("a", "b"), revisions_of([("a", hund), ("b", hond)]))
 }
 
+test "a stale correction outlasts plain results, but not another correction" {
+  var results = Results.new()
+  (pair, original) = (pair_of("a", "b"), revisions_of([("a", hund), ("b", hond)]))
+  results.compute_texts(pair, hund, hond, :corrected)
+  for edited in [hund[..], koira[..]] {
+    results.compute_texts(pair, hund, edited)
+    now = revisions_of([("a", hund), ("b", edited)])
+    expect results.is_done(pair, now, :plain) and not results.is_done(pair, now, :corrected)
+    expect results.is_done(pair, original, :corrected)
+    expect results.disputed(now) == Set.of(["b"])
+  }
+
+  results.compute_texts(pair, hund, koira, :corrected)
+  expect results.standing(pair, original) is :stale
+}
+
 test "a removed language's results are dropped" {
   var results = three_results()
   results.keep_only(Set.of(["a", "c"]))

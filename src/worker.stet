@@ -237,9 +237,11 @@ fn Worker.try_block(edit self, block: Block) -> Bool {
   spec as_read = results
   for pair in outstanding {
     invariant every other: Pair {
-      if as_read.is_done(other, revisions, @measure) {
-        results.standing(other, revisions) == as_read.standing(other, revisions)
-      }
+      if as_read.is_done(other, revisions, @measure) { results.agrees_on(other, as_read) }
+    }
+
+    invariant every other: Pair {
+      @measure is :corrected or results.correction(other) == as_read.correction(other)
     }
 
     if @measure is :corrected and is_asked_to_stop() { break }
@@ -266,8 +268,8 @@ fn Worker.try_block(edit self, block: Block) -> Bool {
   true
 }
 
-// An undo may have made some of the displaced corrections current again, even during the save
-// itself. So this looks for one on both sides of it.
+// The edit or the removal that displaced a correction may have been undone, even during the save
+// itself. So this looks for that on both sides of it.
 fn Worker.save(
   edit self,
   locked: LockedBlock,
@@ -289,7 +291,7 @@ fn Worker.restore_undone(
 ) -> Bool {
   if displaced.is_empty() { return false }
   @look_again(block, displaced)
-  results.restore(displaced, @shelf.revisions())
+  results.restore(displaced, @shelf.revisions(), Set.of(@shelf.languages()))
 }
 
 // Catches up with any edit that decides which of these results are current.
