@@ -80,6 +80,9 @@ pub fn Store.locked_blocks(self) -> List<Block> {
 }
 
 pub fn LockedBlock.save(self, results: Results) {
+  // It writes only through an open folder, since a path may lead to another one by now.
+  claim never uses files except [files.read, io.Folder.save]
+
   file = if results.has_corrections() {
     @store.corrected_file(@block)
   } else {
