@@ -77,4 +77,5 @@ None.
 - A worker whose output can't be written still finishes and saves what's outstanding. Then it says
   what failed and exits with 2, even if it's watching. A closed pipe ends it quietly, with 141.
 - A watching worker also looks at the lists once a minute, in case it wasn't told of a change.
-  It carries on if the whole folder is replaced, but exits with 2 if there's none when it looks.
+- Any worker, watching or not, carries on if the whole folder is replaced. It exits with 2 if it finds
+  none for about half a second. The pairs of a block that it gave up aren't in its summary.

@@ -137,6 +137,9 @@ tagged with hashes of the two lists that were compared, and is current only whil
 Results are kept in `FOLDER/.everypair`, which you can delete while no worker is running. A
 version that reads or measures lists differently ignores earlier results, and computes them again.
 
+You can replace the whole folder under a worker, as by `mv lists old; mv backup lists`. It gives up
+the block that it took in the old folder, and carries on with the new one.
+
 Workers run at the lowest priority. Ctrl-C lets a plain one finish and save the block that it's on.
 A corrected one finishes only the pair in hand, and saves all that it has finished. Killing either
 loses only that block. On the machine it was written on, one plain worker compares 500 lists of 200
@@ -192,11 +195,9 @@ Proved:
   that needs a list that it knows to be unusable or gone. Making the plan is only tested, by checking
   every block of runs on up to 40 lists, some with edits and mistakes.
 
-Those rules still allow a current correction to be lost:
-- If you replace the folder while a worker is on a block, as by restoring a backup, the worker can
-  overwrite that block's results in the new folder (see REVIEWS.md). So stop the workers first.
-- An undo during a save loses the correction if the worker is then killed, or its disk fails, before
-  it can put that back.
+Those rules still allow a correction to be lost. If you put back a removed list while a worker is
+saving, or undo an edit while a corrected one is, the worker has to save again to keep it. A kill, a
+failing disk or replacing the folder can prevent that.
 
 Only tested:
 - All four reports, the matrix and the number of pairs compared, plain and corrected, against a model
@@ -210,6 +211,8 @@ Only tested:
 - An edit, a kill or a request to stop at every file operation of a run, workers that race an edit
   and a kill, power cuts and failing disks, all in simulation. test/crowd.sh also suspends and kills
   real workers on 500 lists, and test/corrected.sh stops a corrected one in the middle of a block.
+- That replacing the folder at any file operation of a run neither stops the worker nor costs the new
+  folder a result. test/replaced.sh also does it to real watchers.
 - That results from another way of reading or scoring are never shown. That depends on raising
   `method` in src/store.stet, and a test fails if the plain or corrected scores of its sample lists
   change while `method` doesn't. The samples, in src/fingerprints.tests, have nearly every Unicode
@@ -219,7 +222,8 @@ Only tested:
   bytes before they're parsed, or tell that the recorded fingerprint was overwritten to make it
   pass.
 
-Checked by the compiler: reading the folder for a report writes no file.
+Checked by the compiler: reading the folder for a report writes no file. A block is saved only through
+an open folder, and never by a path.
 
 Checked at run time: the program can't write outside `FOLDER/.everypair`, so it can't change a list,
 even through a symbolic link that's planted there. If `.everypair` is itself a link to a folder

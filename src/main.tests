@@ -1128,6 +1128,7 @@ test "workers race an edit, and any of them may be killed" with scenarios {
   with_lists(() => {
     _ = output("work lists")
     write_file("lists/Dutch.tsv", "dog\thont\nsun\tzon\nwater\twater")
+    wait(1s)  // Otherwise the next edit could keep the file's time when it isn't meant to.
     runs = simulate(only: [:process_crash], () => tasks.map_index(3, number => {
       if number == 2 {
         sim.sleep(sim.one_of([10ms, 0s, 100ms]))

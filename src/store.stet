@@ -6,9 +6,11 @@
 // one rename, so reading it needs no lock.
 import bytes
 import crc
+import file_details
 import io
 import system { Disk }
 import ./pairs { Block }
+import ./replacement
 import ./results { Results }
 
 // A revision only covers a list's bytes, so raise this whenever the same two files would get
@@ -18,27 +20,37 @@ const method = 4
 
 pub type Store { folder: Path }
 
-// The right to save one block. Dropping it releases the lock.
-pub type LockedBlock { store: Store, block: Block, lock_file: io.File }
+// The right to save one block. Dropping it releases the lock. It keeps the store's folder open, so
+// that the lock, the read and the save are all in the same one, even if another takes its name.
+pub type LockedBlock {
+  store: Store,
+  folder: io.Folder,
+  pub readonly block: Block,
+  lock_file: io.File,
+}
 
 pub fn Store.new(lists_folder: Path) -> Store { Store { folder: "{lists_folder}/.everypair" } }
 
-fn Store.results_file(self, block: Block) -> Path { "{@folder}/block-{block.name()}.v{method}" }
+fn results_file(block: Block) -> Text { "block-{block.name()}.v{method}" }
 
 // A block moves to this file for good when it gets its first correction. Its plain file stays as it
 // was, and isn't read again.
-fn Store.corrected_file(self, block: Block) -> Path {
-  "{@folder}/corrected-{block.name()}.v{method}"
+fn corrected_file(block: Block) -> Text { "corrected-{block.name()}.v{method}" }
+
+fn file_in_use(folder: io.Folder, block: Block) -> Text {
+  if folder.exists(corrected_file(block)) { corrected_file(block) } else { results_file(block) }
 }
 
-fn Store.file_in_use(self, block: Block) -> Path {
-  if io.exists(@corrected_file(block)) { @corrected_file(block) } else { @results_file(block) }
+const locks = "locks"
+
+// A worker calls this before it locks any block. It mustn't make a missing folder of lists, or the
+// `mv` that's about to replace that would move into it.
+pub fn Store.create(self) {
+  file_details.make_folder(@folder, 0o777) catch io.Error { reason: :exists, .. } {
+    _ = io.Folder.open_to_edit(@folder)  // This fails for a file, or a link that leads nowhere.
+    io.sync_parent(@folder)              // Whoever made it may have been killed.
+  }
 }
-
-fn Store.lock_file(self) -> Path { "{@folder}/locks" }
-
-// A worker calls this before it locks any block.
-pub fn Store.create(self) { io.make_folders(@folder) }
 
 // A worker that's killed in the middle of a save can leave results that others see, but that a
 // power cut would undo. This makes them last.
@@ -47,12 +59,22 @@ pub fn Store.sync(self) {
 }
 
 pub fn Store.read(self, block: Block) -> Results {
-  file = @file_in_use(block)
-  saved = io.read(file) catch io.Error { reason: :missing, .. } { return Results.new() }
+  folder = io.Folder.open_to_read(@folder) catch io.Error { reason: :missing, .. } {
+    return Results.new()
+  }
+
+  read_block(folder, block)
+}
+
+pub fn LockedBlock.read(self) -> Results { read_block(@folder, @block) }
+
+fn read_block(folder: io.Folder, block: Block) -> Results {
+  file = file_in_use(folder, block)
+  saved = folder.read(file) catch io.Error { reason: :missing, .. } { return Results.new() }
   if decode(saved) is some(results) { return results }
 
   // Results can always be computed again, so this needn't stop anything.
-  Log.line("everypair: {file.display()} is damaged, so its pairs are outstanding")
+  Log.line("everypair: {folder.name_of(file)} is damaged, so its pairs are outstanding")
   Results.new()
 }
 
@@ -60,10 +82,12 @@ pub fn Store.read(self, block: Block) -> Results {
 pub fn Store.try_lock(self, block: Block) -> LockedBlock? {
   claim if succeeds and result is not none { Disk.lock(mode: :exclusive) returned :done }
   claim before Disk.lock(_, at, size, _) { at == block.number() and size == 1 }
+  claim if succeeds and result is some(locked) { locked.block == block }
 
-  lock_file = io.open_to_write(@lock_file(), durable: false)
+  folder = io.Folder.open_to_edit(@folder)
+  lock_file = folder.open_to_write(locks, durable: false)
   match Disk.lock(lock_file.handle, block.number(), 1, :exclusive) {
-    :done => LockedBlock { store: self, block, lock_file }
+    :done => LockedBlock { store: self, folder, block, lock_file }
     :failed(:busy) => none
     :failed(reason) => fail lock_file.error(reason)
   }
@@ -71,7 +95,7 @@ pub fn Store.try_lock(self, block: Block) -> LockedBlock? {
 
 // Returns the blocks that workers hold now. It only asks, so it never gets in a worker's way.
 pub fn Store.locked_blocks(self) -> List<Block> {
-  lock_file = io.open(@lock_file()) catch io.Error { reason: :missing, .. } { return [] }
+  lock_file = io.open("{@folder}/{locks}") catch io.Error { reason: :missing, .. } { return [] }
   Block.all().filter(block => match Disk.is_locked(lock_file.handle, block.number(), 1) {
     :locked => true
     :unlocked => false
@@ -79,17 +103,31 @@ pub fn Store.locked_blocks(self) -> List<Block> {
   })
 }
 
+// Fails with `missing` if the folder has been replaced. The worker may have been looking at the new
+// one's lists, so its results could harm the old one too.
 pub fn LockedBlock.save(self, results: Results) {
   // It writes only through an open folder, since a path may lead to another one by now.
   claim never uses files except [files.read, io.Folder.save]
 
+  @fail_if_replaced()
   file = if results.has_corrections() {
-    @store.corrected_file(@block)
+    corrected_file(@block)
   } else {
-    @store.file_in_use(@block)
+    file_in_use(@folder, @block)
   }
 
-  io.save(file, encode(results))
+  @folder.save(file, encode(results)) catch e {
+    // A save fails in other ways too if the folder is being deleted.
+    replacement.let_finish()
+    @fail_if_replaced()
+    fail e
+  }
+}
+
+fn LockedBlock.fail_if_replaced(self) {
+  if replacement.has_happened(@store.folder, @folder.stat()) {
+    fail io.error(@store.folder, :missing)
+  }
 }
 
 // A block's file is a checksum and then the results.

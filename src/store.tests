@@ -9,6 +9,7 @@ import ./word_list { Vocabulary }
 with Fs, Disk, FileInfo, FileControl = FakeDisk.new()
 
 fn new_store() -> Store {
+  io.make_folders("lists")
   store = Store.new("lists")
   store.create()
   store

@@ -3,6 +3,7 @@ import file_watch { TreeWatch }
 import io
 import system
 import tasks
+import ./replacement
 import ./shelf
 
 // The kernel doesn't report every change, such as one that's made over a network mount.
@@ -15,7 +16,8 @@ pub unique type ListWatch { folder: Path, tree: TreeWatch }
 
 // Start this before the first look at the lists, or an edit in between would be missed.
 pub fn ListWatch.start(folder: Path) -> ListWatch {
-  ListWatch { folder, tree: file_watch.watch_tree_filtered(folder, [], is_not_a_list) }
+  tree = replacement.outwait(() => file_watch.watch_tree_filtered(folder, [], is_not_a_list))
+  ListWatch { folder, tree }
 }
 
 // Returns when a list may have changed since the last call, or when the task is canceled.

@@ -1,10 +1,12 @@
 // A worker goes in rounds. It finds the blocks that have outstanding pairs, does those that nobody
 // else holds, and looks again, since lists may have been edited meanwhile. It has finished when a
 // look finds nothing to do.
+import io
 import random
 import tasks
 import ./edit_distance { Ruler }
 import ./pairs { Block, Pair }
+import ./replacement
 import ./results { Results, Revisions }
 import ./schedule { Job }
 import ./score { Measure }
@@ -21,6 +23,7 @@ const polls_between_rounds = 100
 const turns_for_a_signal = 8
 
 pub type Worker {
+  folder: Path,
   shelf: Shelf,
   store: Store,
   ruler: Ruler,
@@ -33,6 +36,7 @@ pub data Tally { pairs: Int = 0, blocks: Int = 0, loads: Int = 0 }
 
 pub fn Worker.new(folder: Path, measure: Measure, is_verbose: Bool) -> Worker {
   Worker {
+    folder,
     shelf: Shelf.new(folder),
     store: Store.new(folder),
     ruler: Ruler.new(),
@@ -46,9 +50,14 @@ pub fn Worker.new(folder: Path, measure: Measure, is_verbose: Bool) -> Worker {
 pub fn Worker.catch_up(edit self) {
   var has_said_why = false
   while tasks.yield_now() {
-    jobs = despite_cancel(() => @plan())
+    jobs = despite_cancel(() => replacement.outwait(() => @plan())) else continue
     if jobs.is_empty() { return }
-    held_by_others = @work_through(jobs)
+    held_by_others = @work_through(jobs) catch io.Error { reason: :missing, .. } {
+      // The next plan finds the new folder, or fails if there's none.
+      replacement.let_finish()
+      continue
+    }
+
     if held_by_others.size < jobs.size or @wait_for_release(held_by_others) {
       has_said_why = false
     } else if not has_said_why {
@@ -64,8 +73,10 @@ pub fn Worker.catch_up(edit self) {
   }
 }
 
-// Returns the jobs for a round, and readies the store for them.
-fn Worker.plan(edit self) -> List<Job> {
+// Returns the jobs for a round, and readies the store for them. Returns none if the folder was
+// replaced meanwhile.
+fn Worker.plan(edit self) -> List<Job>? {
+  surveyed = io.stat(@folder)
   @shelf.survey()
   revisions = @shelf.revisions()
   usable = revisions.keys()
@@ -84,6 +95,7 @@ fn Worker.plan(edit self) -> List<Job> {
   }
 
   if jobs.is_empty() { @store.sync() } else { @store.create() }
+  if replacement.has_happened(@folder, surveyed) { return none }
 
   // Workers that broke ties in the same way would follow each other, and all load the same lists.
   var rng = random.new(u64(Random.below(1 << 32)))
@@ -139,8 +151,8 @@ fn Worker.work_through(edit self, take jobs: List<Job>) -> List<Block> {
 // block, and a corrected one only the pair in hand.
 fn Worker.try_block(edit self, block: Block) -> Bool {
   // It reads the block's results only once it holds the lock.
-  claim before Store.read(_, wanted) {
-    wanted == block
+  claim before LockedBlock.read(held) {
+    held.block == block
       and any Store.try_lock(_, asked) returned lock { asked == block and lock is not none }
   }
 
@@ -148,7 +160,7 @@ fn Worker.try_block(edit self, block: Block) -> Bool {
   claim before Results.compute(_, _, pair, _, _, measure) {
     pair.block() == block
       and measure == old @measure
-      and any Store.read(_, _) returned saved {
+      and any LockedBlock.read(_) returned saved {
         last Shelf.revisions(_) returned revisions and not saved.is_done(pair, revisions, measure)
       }
   }
@@ -162,7 +174,7 @@ fn Worker.try_block(edit self, block: Block) -> Bool {
 
   // It never compares the very lists that a saved correction came from.
   claim before Results.compute(_, _, pair, first, second, _) {
-    any Store.read(_, _) returned saved {
+    any LockedBlock.read(_) returned saved {
       every now: Revisions {
         if now.get(pair.first) == first.revision and now.get(pair.second) == second.revision {
           not saved.is_done(pair, now, :corrected)
@@ -173,7 +185,7 @@ fn Worker.try_block(edit self, block: Block) -> Bool {
 
   // What it saves has every result that was current, unchanged unless it had to be corrected.
   claim before LockedBlock.save(_, saving) {
-    last Store.read(_, _) returned saved
+    last LockedBlock.read(_) returned saved
       and last Results.stale_corrections(_, revisions) returned _
       and every pair: Pair {
         if saved.is_done(pair, revisions, old @measure) {
@@ -189,7 +201,7 @@ fn Worker.try_block(edit self, block: Block) -> Bool {
 
   // It has every correction that's current by its very latest look at the lists, too.
   claim before LockedBlock.save(_, saving) {
-    last Store.read(_, _) returned saved
+    last LockedBlock.read(_) returned saved
       and last Shelf.revisions(_) returned latest
       and every pair: Pair {
         if saved.is_done(pair, latest, :corrected) {
@@ -201,7 +213,7 @@ fn Worker.try_block(edit self, block: Block) -> Bool {
   // A plain worker keeps every correction of two lists that are still there, whichever contents
   // would make it current.
   claim before LockedBlock.save(_, saving) {
-    last Store.read(_, _) returned saved
+    last LockedBlock.read(_) returned saved
       and last Shelf.languages(_) returned present
       and every pair: Pair, some_day: Revisions {
         if old @measure is :plain
@@ -222,7 +234,7 @@ fn Worker.try_block(edit self, block: Block) -> Bool {
 
   // The plan is old by now. Looking again under the lock means that this worker neither repeats
   // the last holder's work nor replaces it with results from older lists.
-  var results = despite_cancel(() => @store.read(block))
+  var results = despite_cancel(() => locked.read())
   despite_cancel(() => @look_again(block, results))
   seen = @shelf.revisions()
   outstanding = results.outstanding(block.pairs(seen.keys()), seen, @measure)

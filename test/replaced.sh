@@ -46,7 +46,8 @@ expect_watcher_to_follow() {
   code=0
   wait "$watcher" || code=$?
   watcher=
-  expect_same "$code $(cat warnings)" '143 '
+  # Stet's runtime says this if a block's temporary file is deleted in the middle of its save.
+  expect_same "$code $(grep -v '^a file that was synced has been removed' warnings)" '143 '
   expect_same "$(count outstanding)" 0
 }
 
