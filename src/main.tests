@@ -242,6 +242,24 @@ test "a list whose lines end in CR alone isn't taken for one long comment" with 
   })
 }
 
+test "C.TSV is the language C, which is unusable beside C.tsv" with scenarios {
+  with_lists(() => {
+    write_file("other/A.tsv", "dog\tpata\nsun\ttaka\neye\tkapa\n")
+    write_file("other/B.tsv", "dog\tpfot, hund\nsun\ttag\neye\tkopf\n")
+    write_file("other/C.TSV", "dog\tkaka\nsun\ttata\neye\tpapa\n")
+    expect output("work other --corrected") == "Compared 3 pairs in 3 blocks, and loaded 3 lists.\n"
+    expect output("table other --phylip --min-shared 1")
+      .ends_with("\nC          0.333333 0.750000 0.000000\n")
+
+    write_file("other/C.tsv", "dog\tkaka\n")
+    expect run_command("outstanding other") == CommandResult {
+      exit_code: 1,
+      stdout: tabbed(["first second reason claimed", "A C unusable no", "B C unusable no"]),
+      stderr: "everypair: C.TSV and C.tsv: a language can have only one file\n",
+    }
+  })
+}
+
 test "a damaged block is computed again" with scenarios {
   with_lists(() => {
     _ = output("work lists")
