@@ -1354,6 +1354,22 @@ test "a watching worker finds an edit that it isn't told of, within a minute" wi
   })
 }
 
+test "a watching worker follows a list whose ending has capitals" with scenarios {
+  with_lists(() => {
+    worker = start_command("work lists --watch")
+    wait(5s)
+    write_file("lists/Dutch.Tsv", "dog\thond")
+    wait(2s)
+    expect worker.stderr() == "everypair: Dutch.Tsv and Dutch.tsv: a language can have only one file\n"
+
+    remove_file("lists/Dutch.tsv")
+    wait(2s)
+    write_file("lists/Dutch.Tsv", corrected)
+    wait(2s)
+    expect table_now() == corrected_table()
+  })
+}
+
 // The ways in which editors and backup tools put a new list in place.
 type Saving = in_place | renamed_over | moved_aside | folder_swapped | folder_remade
 

@@ -25,6 +25,45 @@ test "a language is a .tsv file that isn't hidden" {
   expect shelf.languages() == ["Dutch", "Old Norse"]
 }
 
+const endings: List<Text> = ["TSV", "TSv", "TsV", "Tsv", "tSV", "tSv", "tsV", "tsv"]
+
+test "whichever endings a language's files have, it's there once, and usable just if it has one" {
+  run_as_written()
+  var shelf = surveyed()
+  shelf.load("Dutch")
+  io.remove("lists/Dutch.tsv")
+  files = endings.filter(_ => each(false, true)).map(ending => "Dutch.{ending}")
+  for file in files { io.save("lists/{file}", "dog\thond") }
+  if each(true, false) { shelf.survey() } else { shelf.refresh(block_of("Danish", "Dutch")) }
+  shelf.recheck(Set.of(["Dutch"]))
+  shelf.load("Dutch")
+
+  expect shelf.languages().join(" ") == if files.is_empty() { "Danish" } else { "Danish Dutch" }
+  expect shelf.revisions().has("Dutch") == (files.size == 1)
+  expect shelf.loaded().has("Dutch") == (files.size == 1)
+  expect shelf.problems().join("\n")
+    == if files.size > 1 { "{files.join(" and ")}: a language can have only one file" } else { "" }
+}
+
+test "a warning has the file's name as it is now" {
+  var shelf = surveyed()
+  io.save("lists/Dutch.tsv", each("", "dog hond"))
+  shelf.load("Dutch")
+  io.rename("lists/Dutch.tsv", "lists/Dutch.Tsv")
+  if each(true, false) { shelf.survey() } else { shelf.refresh(block_of("Danish", "Dutch")) }
+  expect shelf.problems().map(problem => Text(problem.cut(':').0)) == ["Dutch.Tsv"]
+}
+
+test "case matters in the rest of a name" {
+  var shelf = surveyed()
+  for name in ["dutch.TSV", "É.tsv.TSV", ".Dutch.TSV", ".TSV", "TSV", "ééa", "Dutch.TSV~"] {
+    io.save("lists/{name}", "\n")
+  }
+
+  shelf.survey()
+  expect shelf.languages() == ["Danish", "Dutch", "dutch", "É.tsv"] and shelf.problems() == []
+}
+
 test "a list is loaded once, until its bytes change" {
   var shelf = surveyed()
   shelf.load("Danish")
