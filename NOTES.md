@@ -51,7 +51,8 @@ None.
   cell follows.
 - Undoing an edit makes the old results current again, unless a worker has replaced them. A corrected
   worker that hasn't yet saved its block keeps a correction that the undo made current.
-- Renaming a list makes it a new language. A removed language leaves the reports at once, and its
+- Renaming a list makes it a new language, unless only the capitals of its ending change.
+- A removed language leaves the reports at once, and its
   results leave the disk when their blocks are next saved.
 - Distances are rounded to six places, and an exact half goes to the even digit. Neighbors that tie
   there share a rank, and are all listed, even beyond `-n`. A language that has no neighbors gets a

@@ -29,6 +29,9 @@ while they run. Only an edited list's own pairs are computed again. It runs on L
 A language is a UTF-8 file `NAME.tsv`. Each line has a meaning, a tab and a word. Synonyms have
 commas between them, or lines of their own. A line that begins with `#` is a comment.
 
+The ending `.tsv` counts in any mix of capitals. If several files give the same language, as `C.tsv`
+and `C.TSV` do, it appears once and is unusable, with a message that names each file.
+
 A comma between `(` and its `)`, or `[` and its `]`, is a letter, and doesn't separate synonyms. A
 closing bracket pairs with the nearest unclosed one of its kind before it in the cell, and a bracket
 with no partner protects nothing. **Brackets and their contents count as letters, so a note changes

@@ -1360,7 +1360,8 @@ test "a watching worker follows a list whose ending has capitals" with scenarios
     wait(5s)
     write_file("lists/Dutch.Tsv", "dog\thond")
     wait(2s)
-    expect worker.stderr() == "everypair: Dutch.Tsv and Dutch.tsv: a language can have only one file\n"
+    expect worker.stderr()
+      == "everypair: Dutch.Tsv and Dutch.tsv: a language can have only one file\n"
 
     remove_file("lists/Dutch.tsv")
     wait(2s)
