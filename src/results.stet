@@ -47,6 +47,11 @@ pub fn Results.standing(self, pair: Pair, revisions: Revisions) -> Standing {
     latest is none and earlier is none
   }
 
+  // A correction counts whenever its lists have the contents that it came from.
+  claim if score_if_current(@correction(pair), pair, revisions) is some(corrected) {
+    result == :current(corrected)
+  }
+
   (first, second) = (revisions.get(pair.first), revisions.get(pair.second))
   tagged = @by_pair.get(pair) else return :new
   if tagged.is_from(first, second) { return :current(tagged.score) }
@@ -76,6 +81,9 @@ pub fn Results.is_current(self, pair: Pair, revisions: Revisions) -> Bool {
 // A corrected result serves both measures.
 pub fn Results.is_done(self, pair: Pair, revisions: Revisions, measure: Measure) -> Bool {
   claim if measure is :plain { result == @is_current(pair, revisions) }
+  claim if measure is :corrected {
+    result == (score_if_current(@correction(pair), pair, revisions) is not none)
+  }
 
   @standing(pair, revisions) is :current(saved) and saved.has(measure)
 }

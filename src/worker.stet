@@ -268,6 +268,24 @@ fn Worker.try_block(edit self, block: Block) -> Bool {
 
   if computed == 0 { return true }
   results.keep_only(Set.of(@shelf.languages()))
+  prove every pair: Pair {
+    if as_read.is_done(pair, revisions, @measure) { results.agrees_on(pair, as_read) }
+  }
+
+  prove every pair: Pair {
+    if as_read.is_done(pair, revisions, :corrected) {
+      displaced.correction(pair) is none and results.agrees_on(pair, as_read)
+    } else {
+      displaced.correction(pair) == as_read.correction(pair)
+    }
+  }
+
+  prove every pair: Pair {
+    @measure is :corrected
+      or results.correction(pair) == as_read.correction(pair)
+      or results.standing(pair, revisions) is :new
+  }
+
   despite_cancel(() => @save(locked, block, edit results, displaced))
 
   @tally.pairs += computed
