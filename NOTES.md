@@ -15,9 +15,10 @@ None.
 5. A worker takes a block whose lists it has already loaded before one that makes it load more.
 6. I can kill a worker at any moment. I lose only the block that it was on, and another takes it.
 7. My word lists are never changed.
-8. A list gives the same distances whether or not my spreadsheet quoted its cells. The one exception
-   is a word that begins and ends with a `"` of its own. A cell is unquoted once, so `"""a"""` is the
-   word `"a"`, but saved without quoting, that word is read as `a`.
+8. A list gives the same distances whether or not my spreadsheet quoted its cells. The exception is
+   any cell whose own `"`s make it look quoted: a word such as `"a"`, synonyms such as `"hUnt, kat"`,
+   or a meaning such as `"hi"`. A cell is unquoted once, so `"""a"""` is the word `"a"`, but saved
+   without quoting, that word is read as `a`.
 9. A gap or a header never counts as a shared meaning.
 10. No report shows a distance that an earlier way of reading my lists gave.
 11. A corrected distance is the plain distance over the chance level, both from the two lists as they
@@ -39,9 +40,11 @@ None.
 - In a corrected report, a current result with no correction is outstanding, as `uncorrected`, however
   few meanings it shares. A stale one is `stale`, whether or not it had a correction.
 - A letter is a character with its combining marks. So `ã` is one, and `tʰ` is two. The conjunct
-  `स्त्री` is three, and a Korean syllable is one.
+  `स्त्री` is three, and a modern Korean syllable is one. A Middle Korean syllable that Unicode has no
+  single character for, such as `ᄒᆞ` or `ᄒᆞᆯ`, is two or three.
 - An edit is any change to a file's bytes, even in a comment. Saving the same bytes isn't one.
 - Meanings match whatever their case, but case matters in words, as it does in X-SAMPA and ASJP.
+  Turkish `İ` and `ı` are the limit: `İki` doesn't match `iki`, and `KADIN` doesn't match `kadın`.
 - A space inside a word counts as a letter, so `? ?` isn't a gap. Nor is `¿`, or any question mark
   but `?`.
 - Hidden files and subfolders' files aren't lists. A link that leads out of the folder is unusable.
@@ -52,8 +55,9 @@ None.
 - Undoing an edit makes the old results current again, unless a worker has replaced them. A corrected
   worker that hasn't yet saved its block keeps a correction that the undo made current.
 - Renaming a list makes it a new language, unless only the capitals of its ending change.
-- A removed language leaves the reports at once, and its
-  results leave the disk when their blocks are next saved.
+- A removed language leaves the reports at once, and its results are dropped when their blocks are
+  next saved. Its name and old results can still stay in `.everypair`, unused, in the plain file of a
+  block that has since had a correction, or in an earlier version's files.
 - Distances are rounded to six places, and an exact half goes to the even digit. Neighbors that tie
   there share a rank, and are all listed, even beyond `-n`. A language that has no neighbors gets a
   row with empty cells.

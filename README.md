@@ -53,8 +53,8 @@ A cell may be quoted, as a spreadsheet does it: apart from white space around it
 closes with another, and has every `"` between them doubled. The outer two are dropped, each doubled
 one is made single, and the line is read as if it were written that way. Any other `"` is a letter,
 as in X-SAMPA `"hUnt` and ASJP `k"at"`. Quotes never join cells or lines. A cell is unquoted only
-once, so a word that begins and ends with a `"` of its own has to be quoted, as `"""a"""`, to keep
-them.
+once, so one that begins and ends with a `"` of its own has to be quoted, as `"""a"""`, to keep them.
+That goes for a word, for synonyms such as `"hUnt, kat"`, and for a meaning.
 
 Before all else, these invisible characters are ignored anywhere in a line: U+00AD, U+061C, U+200B,
 U+200E, U+200F, U+202A to U+202E, U+2060, U+2066 to U+2069 and U+FEFF. The zero-width joiner and
@@ -126,8 +126,9 @@ ordinary table show all the pairs that are in the way.
 | `status FOLDER` | Counts the pairs of each kind |
 
 The three tables are tab-separated. Save them outside the folder, or they'll be taken for lists.
-Names are printed as they are, even with `=` first, as in `=Hoan`. A spreadsheet may run such a name
-as a formula, so import the tables' names as text.
+A name that has a `"`, a tab, a CR or an LF, or begins with a byte-order mark, is quoted as a
+spreadsheet does it, so `k"at` is `"k""at"`. Other names are printed as they are, even with `=` first,
+as in `=Hoan`. A spreadsheet may run such a name as a formula, so import the tables' names as text.
 
 The exit code is 1 if a list is unusable, in which case the rest of the job is still done, and 2 if
 the command couldn't do its job or write its output.
@@ -156,10 +157,11 @@ its edits, parsing it into meanings and letters, and reading and writing the fil
 
 Proved:
 - **One result for a pair.** A pair is the same whichever way round it's named. It's in exactly one
-  block, which has at most one result for it.
-- **Edits.** When a list changes, its pairs that were current become stale, and no other pair
-  changes. A new result is current only for the contents that were compared, whatever was edited
-  meanwhile. This assumes that different contents have different 128-bit hashes.
+  block, which has at most one current result for it, even if it keeps an earlier correction too.
+- **Edits.** When a list changes, each of its pairs that was current becomes stale, unless the change
+  goes back to the contents of that pair's other result. No other pair changes. A new result is
+  current only for the contents that were compared, whatever was edited meanwhile. This assumes that
+  different contents have different 128-bit hashes.
 - **Distances.** The number of edits between two words is the Levenshtein distance. A pair's result
   counts exactly the meanings that both lists have. Its distance is the mean over those of the
   closest synonyms' share of letters to change, and is from 0 to 1.
@@ -191,8 +193,9 @@ Proved:
   that's stopped keeps the plain results that it hadn't reached.
 - **Keeping corrections.** A plain worker computes no correction. Of the corrections that a worker
   read when it took a block, it computes none again, and it saves each that's current by its latest
-  look at the lists. That it looks again before and after saving, in case an edit was undone, is only
-  tested.
+  look at the lists. A plain worker also saves each stale one whose two languages were there at that
+  look. A saved correction is current whenever its lists have the contents that it came from. That a
+  worker looks again before and after saving, in case an edit or a removal was undone, is only tested.
 - **The next block.** A worker plans which lists each block needs. It next tries a block whose lists
   are all loaded if there is one, and otherwise one that reuses the most. It never chooses from a plan
   that needs a list that it knows to be unusable or gone. Making the plan is only tested, by checking
@@ -204,9 +207,10 @@ failing disk or replacing the folder can prevent that.
 
 Only tested:
 - All four reports, the matrix and the number of pairs compared, plain and corrected, against a model
-  of the whole program, through edits, undone edits, renames, removals and lists with mistakes.
-- That quoting, headers and invisible characters don't change how a list is read, and which words
-  are gaps.
+  of the whole program, through edits, undone edits, renames, removals, empty files and lists with
+  mistakes.
+- That quoting, headers and invisible characters don't change how a list is read, which words are
+  gaps, which commas separate synonyms, and which files give a language.
 - That every command exits with 2 if its output is lost, and that a worker keeps its results.
 - That workers who run at once compute no pair twice, except to correct it, and that one with an old
   revision doesn't replace another's results from the new one, even if the edit kept the file's size
