@@ -717,6 +717,71 @@ test "the status counts each pair once" with scenarios {
   })
 }
 
+test "the reports follow one folder through an edit, a mistake and a damaged block" with scenarios {
+  files: [(Str, [u8])] = [
+    ("lists/A.tsv", "hand\tm\u{e3}o\nsun\tsol\n"),
+    ("lists/B.tsv", "HAND\tma\u{303}o\nsun\tsun\nsun\tsol\n"),
+    ("lists/C.tsv", "hand\tmano\nsun\tSol\n"),
+    (`lists/k"at.tsv`, "hand\tmao\nsun\tsol\n"),
+    ("lists/.draft.tsv", "no tab\n"),
+    ("lists/old/Z.tsv", "hand\tmao\n"),
+  ]
+
+  scenarios.run(main, autostart: false, files: files, () => {
+    expect output("work lists") == "Compared 6 pairs in 6 blocks, and loaded 4 lists.\n"
+    expect output("neighbors lists -n 1 --min-shared 2") == tabbed([
+      "language rank neighbor distance shared outstanding",
+      "A 1 B 0.000000 2 0",
+      "B 1 A 0.000000 2 0",
+      `C 1 "k""at" 0.291667 2 0`,
+      `"k""at" 1 A 0.166667 2 0`,
+      `"k""at" 1 B 0.166667 2 0`,
+    ])
+
+    write_file("lists/C.tsv", "# checked\nhand\tmano\nsun\tSol\n")
+    write_file("lists/D.tsv", "sun\tzon\n")
+    expect output("outstanding lists") == tabbed([
+      "first second reason claimed",
+      "A C stale no",
+      "A D new no",
+      "B C stale no",
+      "B D new no",
+      "C D new no",
+      `C "k""at" stale no`,
+      `D "k""at" new no`,
+    ])
+
+    write_file("lists/E.tsv", "hand\thand\nsun\tsun\tnoun\n")
+    (worker, status) = (run_command("work lists"), run_command("status lists --min-shared 2"))
+    expect worker.stdout == "Compared 7 pairs in 7 blocks, and loaded 6 lists.\n"
+    expect status.stdout.lines() == [
+      "languages           6",
+      "pairs              15",
+      "  with a distance   6",
+      "  incomparable      4",
+      "  outstanding       5",
+      "blocks claimed      0",
+    ]
+
+    for run in [worker, status] { expect run.exit_code == 1 and run.stderr.contains("E.tsv:2") }
+
+    write_file("lists/E.tsv", "hand\thand\nsun\tsun\n")
+    write_file("lists/.everypair/block-1b.v4", "noise")
+    mending = run_command("work lists")
+    expect mending.stdout == "Compared 6 pairs in 6 blocks, and loaded 6 lists.\n"
+    expect mending.exit_code == 0 and mending.stderr.contains("damaged")
+    expect output("table lists --min-shared 2") == tabbed([
+      `language A B C D E "k""at"`,
+      "A 0.000000 0.000000 0.416667 incomparable 0.833333 0.166667",
+      "B 0.000000 0.000000 0.416667 incomparable 0.500000 0.166667",
+      "C 0.416667 0.416667 0.000000 incomparable 0.750000 0.291667",
+      "D incomparable incomparable incomparable 0.000000 incomparable incomparable",
+      "E 0.833333 0.500000 0.750000 incomparable 0.000000 0.708333",
+      `"k""at" 0.166667 0.166667 0.291667 incomparable 0.708333 0.000000`,
+    ])
+  })
+}
+
 test "reports go by the measure that's asked for, whichever workers have run" with scenarios {
   with_lists(() => {
     write_file("other/A.tsv", "dog\tpata\nsun\ttaka\neye\tkapa\n")
