@@ -1,5 +1,5 @@
-// What workers share, in a hidden folder beside the word lists: a file of results for each block,
-// and one empty file that holds the locks.
+// What workers share, in a hidden folder beside the word lists: each block's results, and one empty
+// file that holds the locks.
 //
 // To lock a block is to lock one byte of that file. The kernel releases the lock however its holder
 // ends, so there are no leases to renew and no stale locks to break. A block's file is replaced in
@@ -31,14 +31,23 @@ pub type LockedBlock {
 
 pub fn Store.new(lists_folder: Path) -> Store { Store { folder: "{lists_folder}/.everypair" } }
 
-fn results_file(block: Block) -> Text { "block-{block.name()}.v{method}" }
+// A block has up to two files, in the same layout, and only one is in use. It starts in its plain
+// file, and moves to its corrected one for good when it gets its first correction, taking its plain
+// results along. The plain file then stays as it was, and isn't read again.
+//
+// That was for sharing a folder with a version from before corrections, which would have taken a
+// corrected block for a damaged one and replaced it. No such version uses method 4, but users have
+// results in both kinds of file. So the two can't become one until `method` is next raised.
+fn plain_file(block: Block) -> Text { "block-{block.name()}.v{method}" }
 
-// A block moves to this file for good when it gets its first correction. Its plain file stays as it
-// was, and isn't read again.
 fn corrected_file(block: Block) -> Text { "corrected-{block.name()}.v{method}" }
 
 fn file_in_use(folder: io.Folder, block: Block) -> Text {
-  if folder.exists(corrected_file(block)) { corrected_file(block) } else { results_file(block) }
+  if folder.exists(corrected_file(block)) { corrected_file(block) } else { plain_file(block) }
+}
+
+fn file_to_save(folder: io.Folder, block: Block, results: Results) -> Text {
+  if results.has_corrections() { corrected_file(block) } else { file_in_use(folder, block) }
 }
 
 const locks = "locks"
@@ -110,12 +119,7 @@ pub fn LockedBlock.save(self, results: Results) {
   claim never uses files except [files.read, io.Folder.save]
 
   @fail_if_replaced()
-  file = if results.has_corrections() {
-    corrected_file(@block)
-  } else {
-    file_in_use(@folder, @block)
-  }
-
+  file = file_to_save(@folder, @block, results)
   @folder.save(file, encode(results)) catch e {
     // A save fails in other ways too if the folder is being deleted.
     replacement.let_finish()
