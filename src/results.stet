@@ -3,6 +3,16 @@
 // Nothing ever marks a result as stale. It's tagged with the revisions that it was computed from,
 // and it's current only while the lists are at those. So there's no moment at which an edit could
 // be missed.
+//
+// A correction is slow to compute, and a stale one is current again if its lists get their old
+// contents back. So stale corrections are protected in two ways, from different losses:
+// - A plain result would replace one. It's *set aside* instead, and saved with the block, so the
+//   edit can be undone at any later time.
+// - A new correction does replace one, and removing a language drops all of its own. But the edit
+//   or the removal may be undone before the block is saved. So a worker holds *spare* copies in
+//   memory, until just after it has saved.
+// Spares alone wouldn't outlast the save. And if every correction were set aside, a block would
+// grow with each edit, and never be rid of a removed language.
 import bytes { Bytes }
 import ./edit_distance { Ruler }
 import ./edition { Edition, Revision }
@@ -18,14 +28,14 @@ fn Tagged.is_from(self, first: Revision?, second: Revision?) -> Bool {
   first == @first and second == @second
 }
 
-// `by_pair` has each pair's latest result. A correction is slow to compute, so one that a plain
-// result replaces is set aside, in case its lists get their old contents back.
+// `by_pair` has each pair's latest result. If that's a plain one, `set_aside` has the pair's latest
+// correction, if there is any.
 pub type Results { by_pair: Map<Pair, Tagged> = Map(), set_aside: Map<Pair, Tagged> = Map() }
   // A pair's two results are from different contents, so they're never both current.
-  claim every pair, earlier in @set_aside {
+  claim every pair, aside in @set_aside {
     @by_pair.get(pair) is some(latest)
-      and (latest.first != earlier.first or latest.second != earlier.second)
-      and earlier.score.has(:corrected)
+      and (latest.first != aside.first or latest.second != aside.second)
+      and aside.score.has(:corrected)
       and not latest.score.has(:corrected)
   }
 
@@ -39,12 +49,13 @@ pub fn Results.standing(self, pair: Pair, revisions: Revisions) -> Standing {
   claim (result is :new) == not @by_pair.has(pair)
 
   // Just one saved result is from the lists as they are, and that's the answer, or else none is.
-  spec latest = score_if_current(@by_pair.get(pair), pair, revisions)
-  spec earlier = score_if_current(@set_aside.get(pair), pair, revisions)
+  spec latest_score = score_if_current(@by_pair.get(pair), pair, revisions)
+  spec aside_score = score_if_current(@set_aside.get(pair), pair, revisions)
   claim if result is :current(found) {
-    (latest == found and earlier is none) or (latest is none and earlier == found)
+    (latest_score == found and aside_score is none)
+      or (latest_score is none and aside_score == found)
   } else {
-    latest is none and earlier is none
+    latest_score is none and aside_score is none
   }
 
   // A correction counts whenever its lists have the contents that it came from.
@@ -53,10 +64,10 @@ pub fn Results.standing(self, pair: Pair, revisions: Revisions) -> Standing {
   }
 
   (first, second) = (revisions.get(pair.first), revisions.get(pair.second))
-  tagged = @by_pair.get(pair) else return :new
-  if tagged.is_from(first, second) { return :current(tagged.score) }
-  kept = @set_aside.get(pair) else return :stale
-  if kept.is_from(first, second) { :current(kept.score) } else { :stale }
+  latest = @by_pair.get(pair) else return :new
+  if latest.is_from(first, second) { return :current(latest.score) }
+  aside = @set_aside.get(pair) else return :stale
+  if aside.is_from(first, second) { :current(aside.score) } else { :stale }
 }
 
 spec fn score_if_current(saved: Tagged?, pair: Pair, now: Revisions) -> Score? {
@@ -163,8 +174,8 @@ pub fn Results.compute(
 
   if measure is :corrected {
     _ = @set_aside.swap_remove(pair)
-  } else if @correction(pair) is some(earlier) {
-    @set_aside[pair] = earlier
+  } else if @correction(pair) is some(correction) {
+    @set_aside[pair] = correction
   }
 
   @by_pair[pair] = Tagged {
@@ -193,14 +204,15 @@ pub fn Results.keep_only(edit self, languages: Set<Text>) {
   @set_aside.retain((pair, _) => languages.has(pair.first) and languages.has(pair.second))
 }
 
-pub fn Results.is_empty(self) -> Bool { @by_pair.is_empty() }
-
 pub fn Results.has_corrections(self) -> Bool {
   not @set_aside.is_empty() or @by_pair.any((_, tagged) => tagged.score.has(:corrected))
 }
 
-// Returns the corrected results that undoing an edit or a removal could make current again.
-pub fn Results.stale_corrections(self, revisions: Revisions) -> Results {
+// Copies of a block's stale corrections, from before a worker changed it. They're never saved.
+pub type SpareCorrections { by_pair: Map<Pair, Tagged> }
+  claim every _, spare in @by_pair { spare.score.has(:corrected) }
+
+pub fn Results.copy_stale_corrections(self, revisions: Revisions) -> SpareCorrections {
   claim every pair: Pair {
     if @correction(pair) is some(tagged) and not @is_done(pair, revisions, :corrected) {
       result.by_pair.get(pair) == tagged
@@ -216,20 +228,35 @@ pub fn Results.stale_corrections(self, revisions: Revisions) -> Results {
     }
   }
 
-  Results { by_pair: stale }
+  SpareCorrections { by_pair: stale }
 }
 
-// Puts back each earlier correction that's current again, or that was dropped for a language that
-// has come back. Returns whether that changed anything.
+pub spec fn SpareCorrections.get(self, pair: Pair) -> Tagged? { @by_pair.get(pair) }
+
+pub fn SpareCorrections.is_empty(self) -> Bool { @by_pair.is_empty() }
+
+// Returns the languages whose lists would have to change back for these to be current.
+pub fn SpareCorrections.disputed(self, believed: Revisions) -> Set<Text> {
+  claim every pair: Pair {
+    if @get(pair) is some(spare) {
+      (result.has(pair.first) or believed.get(pair.first) == spare.first)
+        and (result.has(pair.second) or believed.get(pair.second) == spare.second)
+    }
+  }
+
+  disputed_in(@by_pair, believed)
+}
+
+// Puts back the spares that are needed after all, and returns whether there were any.
 pub fn Results.restore(
   edit self,
-  earlier: Results,
+  spares: SpareCorrections,
   revisions: Revisions,
   languages: Set<Text>,
 ) -> Bool {
   claim every pair: Pair {
-    if (old self).needs_back(pair, earlier, revisions, languages) {
-      @correction(pair) == earlier.correction(pair)
+    if (old self).needs_spare(pair, spares, revisions, languages) {
+      @correction(pair) == spares.get(pair)
     } else {
       @agrees_on(pair, old self)
     }
@@ -238,19 +265,18 @@ pub fn Results.restore(
   claim result or identical(self, old self)
 
   var has_changed = false
-  for pair, _ in earlier.by_pair {
+  for pair, spare in spares.by_pair {
     invariant every other: Pair {
-      if not _rest.has(other) and (old self).needs_back(other, earlier, revisions, languages) {
-        @correction(other) == earlier.correction(other)
+      if not _rest.has(other) and (old self).needs_spare(other, spares, revisions, languages) {
+        @correction(other) == spares.get(other)
       } else {
         @agrees_on(other, old self)
       }
     }
 
-    if @needs_back(pair, earlier, revisions, languages)
-        and earlier.correction(pair) is some(tagged) {
+    if @needs_spare(pair, spares, revisions, languages) {
       _ = @set_aside.swap_remove(pair)
-      @by_pair[pair] = tagged
+      @by_pair[pair] = spare
       has_changed = true
     }
   }
@@ -258,16 +284,18 @@ pub fn Results.restore(
   has_changed
 }
 
-fn Results.needs_back(
+// A spare is needed if its original was lost to an edit or a removal that has since been undone.
+// An original that was only set aside isn't lost.
+fn Results.needs_spare(
   self,
   pair: Pair,
-  earlier: Results,
+  spares: SpareCorrections,
   revisions: Revisions,
   languages: Set<Text>,
 ) -> Bool {
-  tagged = earlier.correction(pair) else return false
-  if @correction(pair) == tagged { return false }
-  tagged.is_from(revisions.get(pair.first), revisions.get(pair.second))
+  spare = spares.by_pair.get(pair) else return false
+  if @correction(pair) == spare { return false }
+  spare.is_from(revisions.get(pair.first), revisions.get(pair.second))
     or (not @by_pair.has(pair) and languages.has(pair.first) and languages.has(pair.second))
 }
 

@@ -89,3 +89,30 @@ test "a removed language's results are dropped" {
   results.keep_only(Set.of(["a", "c"]))
   expect results.by_pair.keys() == [pair_of("a", "c")]
 }
+
+test "a spare brings back a correction that a new one replaced, only if the edit is undone" {
+  var results = Results.new()
+  (pair, languages) = (pair_of("a", "b"), Set.of([Text("a"), "b"]))
+  original = revisions_of([("a", hund), ("b", hond)])
+  edited = revisions_of([("a", hund), ("b", koira)])
+  results.compute_texts(pair, hund, hond, :corrected)
+  spares = results.copy_stale_corrections(edited)
+  measure = each(Measure.all)
+  results.compute_texts(pair, hund, koira, measure)
+  expect not results.restore(spares, edited, languages)
+
+  // A plain result only set it aside.
+  expect results.restore(spares, original, languages) == (measure is :corrected)
+  expect results.is_done(pair, original, :corrected)
+}
+
+test "a spare brings back a removed language's correction, even if its list returns edited" {
+  var results = Results.new()
+  (pair, without_b) = (pair_of("a", "b"), revisions_of([("a", hund)]))
+  results.compute_texts(pair, hund, hond, :corrected)
+  spares = results.copy_stale_corrections(without_b)
+  results.keep_only(Set.of(["a"]))
+  expect not results.restore(spares, without_b, Set.of(["a"]))
+  expect results.restore(spares, revisions_of([("a", hund), ("b", koira)]), Set.of(["a", "b"]))
+  expect results.is_done(pair, revisions_of([("a", hund), ("b", hond)]), :corrected)
+}

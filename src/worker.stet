@@ -7,7 +7,7 @@ import tasks
 import ./edit_distance { Ruler }
 import ./pairs { Block, Pair }
 import ./replacement
-import ./results { Results, Revisions }
+import ./results { Results, Revisions, SpareCorrections }
 import ./schedule { Job }
 import ./score { Measure }
 import ./shelf { Shelf }
@@ -186,7 +186,7 @@ fn Worker.try_block(edit self, block: Block) -> Bool {
   // What it saves has every result that was current, unchanged unless it had to be corrected.
   claim before LockedBlock.save(_, saving) {
     last LockedBlock.read(_) returned saved
-      and last Results.stale_corrections(_, revisions) returned _
+      and last Results.copy_stale_corrections(_, revisions) returned _
       and every pair: Pair {
         if saved.is_done(pair, revisions, old @measure) {
           saving.standing(pair, revisions) == saved.standing(pair, revisions)
@@ -195,7 +195,7 @@ fn Worker.try_block(edit self, block: Block) -> Bool {
   }
 
   // Those are the revisions that it knew once it had loaded the lists.
-  claim before Results.stale_corrections(_, revisions) {
+  claim before Results.copy_stale_corrections(_, revisions) {
     last Shelf.revisions(_) returned known and identical(known, revisions)
   }
 
@@ -235,7 +235,7 @@ fn Worker.try_block(edit self, block: Block) -> Bool {
   // The plan is old by now. Looking again under the lock means that this worker neither repeats
   // the last holder's work nor replaces it with results from older lists.
   var results = despite_cancel(() => locked.read())
-  despite_cancel(() => @look_again(block, results))
+  despite_cancel(() => @look_again(block, believed => results.disputed(believed)))
   seen = @shelf.revisions()
   outstanding = results.outstanding(block.pairs(seen.keys()), seen, @measure)
 
@@ -244,7 +244,7 @@ fn Worker.try_block(edit self, block: Block) -> Bool {
 
   // Loading reads a list again, and may find that its edit has just been undone.
   revisions = @shelf.revisions()
-  displaced = results.stale_corrections(revisions)
+  spares = results.copy_stale_corrections(revisions)
   var computed = 0
   spec as_read = results
   for pair in outstanding {
@@ -274,9 +274,9 @@ fn Worker.try_block(edit self, block: Block) -> Bool {
 
   prove every pair: Pair {
     if as_read.is_done(pair, revisions, :corrected) {
-      displaced.correction(pair) is none and results.agrees_on(pair, as_read)
+      spares.get(pair) is none and results.agrees_on(pair, as_read)
     } else {
-      displaced.correction(pair) == as_read.correction(pair)
+      spares.get(pair) == as_read.correction(pair)
     }
   }
 
@@ -286,7 +286,7 @@ fn Worker.try_block(edit self, block: Block) -> Bool {
       or results.standing(pair, revisions) is :new
   }
 
-  despite_cancel(() => @save(locked, block, edit results, displaced))
+  despite_cancel(() => @save(locked, edit results, spares))
 
   @tally.pairs += computed
   @tally.blocks += 1
@@ -298,39 +298,33 @@ fn Worker.try_block(edit self, block: Block) -> Bool {
   true
 }
 
-// The edit or the removal that displaced a correction may have been undone, even during the save
-// itself. So this looks for that on both sides of it.
-fn Worker.save(
-  edit self,
-  locked: LockedBlock,
-  block: Block,
-  edit results: Results,
-  displaced: Results,
-) {
-  _ = @restore_undone(block, edit results, displaced)
+// The edit or the removal that cost a correction may have been undone, even during the save itself.
+// So this looks for that on both sides of it.
+fn Worker.save(edit self, locked: LockedBlock, edit results: Results, spares: SpareCorrections) {
+  _ = @restore_undone(locked.block, edit results, spares)
   locked.save(results)
-  if @restore_undone(block, edit results, displaced) { locked.save(results) }
+  if @restore_undone(locked.block, edit results, spares) { locked.save(results) }
 }
 
-// Returns whether it put any back.
+// Returns whether it put any spares back.
 fn Worker.restore_undone(
   edit self,
   block: Block,
   edit results: Results,
-  displaced: Results,
+  spares: SpareCorrections,
 ) -> Bool {
-  if displaced.is_empty() { return false }
-  @look_again(block, displaced)
-  results.restore(displaced, @shelf.revisions(), Set.of(@shelf.languages()))
+  if spares.is_empty() { return false }
+  @look_again(block, believed => spares.disputed(believed))
+  results.restore(spares, @shelf.revisions(), Set.of(@shelf.languages()))
 }
 
-// Catches up with any edit that decides which of these results are current.
-fn Worker.look_again(edit self, block: Block, results: Results) {
+// Catches up with any edit that decides which of a block's results are current.
+fn Worker.look_again(edit self, block: Block, disputed: fn(Revisions) -> Set<Text>) {
   @shelf.refresh(block)
 
   // A refresh misses an edit that keeps a file's size and time. Another worker's results from after
   // that edit would then look stale.
-  @shelf.recheck(results.disputed(@shelf.revisions()))
+  @shelf.recheck(disputed(@shelf.revisions()))
 }
 
 // A signal that came during a long computation takes a few turns of the scheduler to cancel this
