@@ -10,7 +10,6 @@ import file_details
 import io
 import system { Disk }
 import ./pairs { Block }
-import ./replacement
 import ./results { Results }
 
 // A revision only covers a list's bytes, so raise this whenever the same two files would get
@@ -23,9 +22,9 @@ pub type Store { folder: Path }
 // The right to save one block. Dropping it releases the lock. It keeps the store's folder open, so
 // that the lock, the read and the save are all in the same one, even if another takes its name.
 pub type LockedBlock {
-  store: Store,
-  folder: io.Folder,
   pub readonly block: Block,
+  pub readonly store_path: Path,
+  folder: io.Folder,
   lock_file: io.File,
 }
 
@@ -96,7 +95,7 @@ pub fn Store.try_lock(self, block: Block) -> LockedBlock? {
   folder = io.Folder.open_to_edit(@folder)
   lock_file = folder.open_to_write(locks, durable: false)
   match Disk.lock(lock_file.handle, block.number(), 1, :exclusive) {
-    :done => LockedBlock { store: self, folder, block, lock_file }
+    :done => LockedBlock { block, store_path: @folder, folder, lock_file }
     :failed(:busy) => none
     :failed(reason) => fail lock_file.error(reason)
   }
@@ -112,27 +111,15 @@ pub fn Store.locked_blocks(self) -> List<Block> {
   })
 }
 
-// Fails with `missing` if the folder has been replaced. The worker may have been looking at the new
-// one's lists, so its results could harm the old one too.
 pub fn LockedBlock.save(self, results: Results) {
   // It writes only through an open folder, since a path may lead to another one by now.
   claim never uses files except [files.read, io.Folder.save]
 
-  @fail_if_replaced()
-  file = file_to_save(@folder, @block, results)
-  @folder.save(file, encode(results)) catch e {
-    // A save fails in other ways too if the folder is being deleted.
-    replacement.let_finish()
-    @fail_if_replaced()
-    fail e
-  }
+  @folder.save(file_to_save(@folder, @block, results), encode(results))
 }
 
-fn LockedBlock.fail_if_replaced(self) {
-  if replacement.has_happened(@store.folder, @folder.stat()) {
-    fail io.error(@store.folder, :missing)
-  }
-}
+// Describes the folder that the block was locked in, wherever that is now.
+pub fn LockedBlock.store_stat(self) -> io.Stat? { @folder.stat() }
 
 // A block's file is a checksum and then the results.
 fn encode(results: Results) -> List<u8> {

@@ -16,7 +16,10 @@ pub unique type ListWatch { folder: Path, tree: TreeWatch }
 
 // Start this before the first look at the lists, or an edit in between would be missed.
 pub fn ListWatch.start(folder: Path) -> ListWatch {
-  tree = replacement.outwait(() => file_watch.watch_tree_filtered(folder, [], is_not_a_list))
+  tree = replacement.retry_while_missing(() => {
+    file_watch.watch_tree_filtered(folder, [], is_not_a_list)
+  })
+
   ListWatch { folder, tree }
 }
 

@@ -1,12 +1,11 @@
 // A worker goes in rounds. It finds the blocks that have outstanding pairs, does those that nobody
 // else holds, and looks again, since lists may have been edited meanwhile. It has finished when a
 // look finds nothing to do.
-import io
 import random
 import tasks
 import ./edit_distance { Ruler }
 import ./pairs { Block, Pair }
-import ./replacement
+import ./replacement { Replaced }
 import ./results { Results, Revisions, SpareCorrections }
 import ./schedule { Job }
 import ./score { Measure }
@@ -50,33 +49,34 @@ pub fn Worker.new(folder: Path, measure: Measure, is_verbose: Bool) -> Worker {
 pub fn Worker.catch_up(edit self) {
   var has_said_why = false
   while tasks.yield_now() {
-    jobs = despite_cancel(() => replacement.outwait(() => @plan())) else continue
-    if jobs.is_empty() { return }
-    held_by_others = @work_through(jobs) catch io.Error { reason: :missing, .. } {
-      // The next plan finds the new folder, or fails if there's none.
-      replacement.let_finish()
-      continue
-    }
-
-    if held_by_others.size < jobs.size or @wait_for_release(held_by_others) {
-      has_said_why = false
-    } else if not has_said_why {
-      holders = if jobs.size == 1 {
-        "block that another worker holds"
-      } else {
-        "blocks that other workers hold"
+    round = @do_round() catch Replaced { continue }
+    match round {
+      :nothing_to_do => return
+      :all_held(blocks) if not @wait_for_release(blocks) => {
+        if not has_said_why { Console.print(waiting_message(blocks.size)) }
+        has_said_why = true
       }
-
-      Console.print("Waiting for {jobs.size} {holders}.")
-      has_said_why = true
+      :all_held(_) | :progressed => has_said_why = false
     }
   }
 }
 
-// Returns the jobs for a round, and readies the store for them. Returns none if the folder was
-// replaced meanwhile.
-fn Worker.plan(edit self) -> List<Job>? {
-  surveyed = io.stat(@folder)
+type Round = nothing_to_do | progressed | all_held(List<Block>)
+
+fn Worker.do_round(edit self) -> Round {
+  jobs = despite_cancel(() => replacement.while_planning(copy @folder, () => @plan()))
+  if jobs.is_empty() { return :nothing_to_do }
+  held_by_others = replacement.while_working(() => @work_through(jobs))
+  if held_by_others.size < jobs.size { :progressed } else { :all_held(held_by_others) }
+}
+
+table waiting_message(blocks: Int) -> Text {
+  1    => "Waiting for 1 block that another worker holds."
+  else => "Waiting for {blocks} blocks that other workers hold."
+}
+
+// Returns the jobs for a round, and readies the store for them.
+fn Worker.plan(edit self) -> List<Job> {
   @shelf.survey()
   revisions = @shelf.revisions()
   usable = revisions.keys()
@@ -95,7 +95,6 @@ fn Worker.plan(edit self) -> List<Job>? {
   }
 
   if jobs.is_empty() { @store.sync() } else { @store.create() }
-  if replacement.has_happened(@folder, surveyed) { return none }
 
   // Workers that broke ties in the same way would follow each other, and all load the same lists.
   var rng = random.new(u64(Random.below(1 << 32)))
@@ -230,6 +229,8 @@ fn Worker.try_block(edit self, block: Block) -> Bool {
     after Results.compute returned _ { LockedBlock.save returned _ }
   }
 
+  claim never uses LockedBlock.save except [replacement.save_unless_replaced]
+
   locked = despite_cancel(() => @store.try_lock(block)) else return false
 
   // The plan is old by now. Looking again under the lock means that this worker neither repeats
@@ -302,8 +303,10 @@ fn Worker.try_block(edit self, block: Block) -> Bool {
 // So this looks for that on both sides of it.
 fn Worker.save(edit self, locked: LockedBlock, edit results: Results, spares: SpareCorrections) {
   _ = @restore_undone(locked.block, edit results, spares)
-  locked.save(results)
-  if @restore_undone(locked.block, edit results, spares) { locked.save(results) }
+  replacement.save_unless_replaced(locked, results)
+  if @restore_undone(locked.block, edit results, spares) {
+    replacement.save_unless_replaced(locked, results)
+  }
 }
 
 // Returns whether it put any spares back.
