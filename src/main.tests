@@ -914,16 +914,17 @@ test "blocks that others hold are reported, and waited for" with scenarios {
   })
 }
 
-fn table_now() -> Text { output("table lists --min-shared 1") }
+fn plain_table() -> Text { output("table lists --min-shared 1") }
 
 fn pairs_compared(summary: Str) -> Int {
   summary.words().get(1)?.to_int() else panic("it's a worker's summary")
 }
 
-// Dutch is corrected to this in the tests below. It changes all three of Dutch's distances.
-const corrected = "dog\thund\nsun\tzon\nwater\twater"
+// Many tests edit Dutch to this, which changes all three of its distances.
+const edited_dutch = "dog\thund\nsun\tzon\nwater\twater"
 
-fn corrected_table() -> Text {
+// The plain distances of the four lists, with `edited_dutch`.
+fn table_after_edit() -> Text {
   tabbed([
     "language Danish Dutch German Swedish",
     "Danish 0.000000 0.488889 0.477778 0.222222",
@@ -935,7 +936,7 @@ fn corrected_table() -> Text {
 
 // Each of Dutch's pairs has to be right or outstanding, and each of the others has to be right.
 fn expect_only_dutch_outstanding() {
-  (table, expected) = (table_now(), corrected_table())
+  (table, expected) = (plain_table(), table_after_edit())
   for row, line in expected.lines() {
     cells = table.lines()[row].split('\t').list()
     for column, cell in line.split('\t').list() {
@@ -946,15 +947,15 @@ fn expect_only_dutch_outstanding() {
 
 test "workers that run at once share the pairs, and compute none twice" with scenarios {
   with_lists(() => {
-    write_file("lists/Dutch.tsv", corrected)
+    write_file("lists/Dutch.tsv", edited_dutch)
     summaries = simulate(only: [], () => tasks.map_index(3, _ => output("work lists")))
     expect summaries.sum(summary => pairs_compared(summary)) == 6
-    expect table_now() == corrected_table()
+    expect plain_table() == table_after_edit()
   })
 }
 
 fn both_tables() -> Text {
-  table_now() + output("table lists --corrected --min-shared 1")
+  plain_table() + output("table lists --corrected --min-shared 1")
 }
 
 fn expect_tables_of_a_fresh_start() {
@@ -967,7 +968,7 @@ fn expect_tables_of_a_fresh_start() {
 test "plain and corrected workers that run at once correct each pair just once" with scenarios {
   with_lists(() => {
     counts = simulate(only: [], () => tasks.map_index(4, number => {
-      pairs_compared(output("work {lists_by(is_corrected: number % 2 == 0)}"))
+      pairs_compared(output("work {folder_and_measure(is_corrected: number % 2 == 0)}"))
     }))
 
     expect counts[0] + counts[2] == 6 and counts[1] + counts[3] <= 6
@@ -1002,7 +1003,7 @@ test "an edit at any moment of a worker's run never leaves an old distance" with
       () => output("work lists"),
       _ => {
         not_begun = dutch_pairs_outstanding(claimed: "no")
-        write_file("lists/Dutch.tsv", corrected)
+        write_file("lists/Dutch.tsv", edited_dutch)
         not_begun
       },
     ) else return
@@ -1010,14 +1011,14 @@ test "an edit at any moment of a worker's run never leaves an old distance" with
 
     // Only those of Dutch's three pairs that the worker had begun may be computed twice.
     expect pairs_compared(summary) + pairs_compared(output("work lists")) <= 9 - not_begun
-    expect table_now() == corrected_table()
+    expect plain_table() == table_after_edit()
   })
 }
 
 test "a worker waits for a block that's held, and takes over when its holder is killed"
     with scenarios {
   with_lists(() => {
-    write_file("lists/Dutch.tsv", corrected)
+    write_file("lists/Dutch.tsv", edited_dutch)
     _ = interrupted(
       () => run_command("work lists"),
       holder => {
@@ -1033,18 +1034,18 @@ test "a worker waits for a block that's held, and takes over when its holder is 
         sim.kill(holder)
         expect second.wait_for_exit(1s) == 0
         expect pairs_compared(second.stdout().lines().last() else "") == left_to_do
-        expect table_now() == corrected_table()
+        expect plain_table() == table_after_edit()
       },
     )
   })
 }
 
 // An edit can keep a file's size and time, as two saves within a tick of the disk's clock do.
-fn correct_dutch(keeps_time: Bool) {
+fn edit_dutch(keeps_time: Bool) {
   main_host().run_function(() => {
     file: Path = "lists/Dutch.tsv"
     before = io.stat(file) else panic("it's there")
-    io.open_to_write(file).write_at(0, corrected)
+    io.open_to_write(file).write_at(0, edited_dutch)
     if keeps_time {
       file_details.set_times(file, before.modified, before.modified)
     }
@@ -1065,7 +1066,7 @@ test "a worker that has an old revision doesn't replace another's results from t
         in_hand = dutch_pairs_outstanding(claimed: "yes")
 
         // A second worker does all that it can with the new revision, and is killed.
-        correct_dutch(keeps_time)
+        edit_dutch(keeps_time)
         second = start_command("work lists")
         wait(1s)
         second.signal(:kill)
@@ -1076,7 +1077,7 @@ test "a worker that has an old revision doesn't replace another's results from t
 
     // The first does what was left. It repeats only those of Dutch's pairs that it was working on.
     expect owed <= pairs_compared(summary) <= owed + in_hand
-    expect table_now() == corrected_table()
+    expect plain_table() == table_after_edit()
   })
 }
 
@@ -1087,10 +1088,10 @@ fn without_correction() -> Set<Text> {
 
 test "saving an unchanged list slowly, under a watcher, costs no correction" with scenarios {
   with_lists(() => {
-    write_file("lists/Dutch.tsv", corrected)
+    write_file("lists/Dutch.tsv", edited_dutch)
     _ = output("work lists --corrected")
-    worker = start_command("work {lists_by(is_corrected: each(false, true))} --watch")
-    for contents in ["", corrected] {
+    worker = start_command("work {folder_and_measure(is_corrected: each(false, true))} --watch")
+    for contents in ["", edited_dutch] {
       wait(500ms)
       write_file("lists/Dutch.tsv", contents)
     }
@@ -1142,16 +1143,16 @@ test "an undo at any moment of a worker's run never costs a correction that it m
   run_as_written()
   set_time_limit(120s)
   with_lists(() => {
-    write_file("lists/Dutch.tsv", corrected)
+    write_file("lists/Dutch.tsv", edited_dutch)
     _ = output("work lists --corrected")
     expected = output("table lists --corrected --min-shared 1")
-    write_file("lists/Dutch.tsv", corrected.replace("hund", "hond"))
+    write_file("lists/Dutch.tsv", edited_dutch.replace("hund", "hond"))
     is_corrected = each(false, true)
     (summary, (saved, replaced)) = interrupted(
-      () => output("work {lists_by(is_corrected)}"),
+      () => output("work {folder_and_measure(is_corrected)}"),
       _ => {
         saved = 3 - outstanding_count()
-        correct_dutch(keeps_time: true)
+        edit_dutch(keeps_time: true)
         (saved, without_correction())
       },
     ) else return
@@ -1215,7 +1216,7 @@ test "workers race an edit, and any of them may be killed" with scenarios {
     runs = simulate(only: [:process_crash], () => tasks.map_index(3, number => {
       if number == 2 {
         sim.sleep(sim.one_of([10ms, 0s, 100ms]))
-        correct_dutch(keeps_time: sim.one_of([true, false]))
+        edit_dutch(keeps_time: sim.one_of([true, false]))
       }
 
       run_command("work lists")
@@ -1223,11 +1224,11 @@ test "workers race an edit, and any of them may be killed" with scenarios {
 
     // The last worker began after the edit, so if it finished, nobody has undone its results.
     expect runs.all(run => run.stderr == "" and run.exit_code is 0 | 137)
-    if runs[2].exit_code == 0 { expect table_now() == corrected_table() }
+    if runs[2].exit_code == 0 { expect plain_table() == table_after_edit() }
     expect_only_dutch_outstanding()
     left_to_do = outstanding_count()
     expect pairs_compared(output("work lists")) == left_to_do
-    expect table_now() == corrected_table()
+    expect plain_table() == table_after_edit()
   })
 }
 
@@ -1235,23 +1236,23 @@ test "a kill, a power cut or a failing disk loses no saved result and harms no l
     with scenarios {
   with_lists(() => {
     _ = output("work lists")
-    write_file("lists/Dutch.tsv", corrected)
+    write_file("lists/Dutch.tsv", edited_dutch)
     run = simulate(() => run_command("work lists"))
-    if run.exit_code == 0 { expect table_now() == corrected_table() }
+    if run.exit_code == 0 { expect plain_table() == table_after_edit() }
     expect_only_dutch_outstanding()
 
     expect pairs_compared(output("work lists")) <= 3
-    expect table_now() == corrected_table()
-    expect read_file("lists/Dutch.tsv") == corrected
+    expect plain_table() == table_after_edit()
+    expect read_file("lists/Dutch.tsv") == edited_dutch
   })
 }
 
 test "nor does it lose a correction, whichever kind of worker it hits" with scenarios {
   with_lists(() => {
     _ = output("work lists --corrected")
-    write_file("lists/Danish.tsv", corrected)  // Its pairs share their blocks with Swedish's.
+    write_file("lists/Danish.tsv", edited_dutch)  // Its pairs share their blocks with Swedish's.
     is_corrected = each(false, true)
-    run = simulate(() => run_command("work {lists_by(is_corrected)}"))
+    run = simulate(() => run_command("work {folder_and_measure(is_corrected)}"))
     expect without_correction().all(pair => pair.contains("Danish"))
     if is_corrected and run.exit_code == 0 { expect without_correction().is_empty() }
 
@@ -1262,7 +1263,7 @@ test "nor does it lose a correction, whichever kind of worker it hits" with scen
 
 test "a worker that's asked to stop keeps what it has computed, and says how much" with scenarios {
   with_lists(() => {
-    write_file("lists/Dutch.tsv", corrected)
+    write_file("lists/Dutch.tsv", edited_dutch)
     set_disk_fault(:slow(1s))
     worker = start_command("work lists")
     expect becomes_true(5m, () => read_file("lists/.everypair/locks") is not none)
@@ -1272,7 +1273,7 @@ test "a worker that's asked to stop keeps what it has computed, and says how muc
 
     set_disk_fault(:ok)
     expect pairs_compared(worker.stdout()) + pairs_compared(output("work lists")) == 6
-    expect table_now() == corrected_table()
+    expect plain_table() == table_after_edit()
   })
 }
 
@@ -1316,7 +1317,7 @@ test "whenever a corrected worker is asked to stop, it saves what it has finishe
   run_as_written()
   with_lists(() => {
     _ = output("work lists")
-    plain = table_now()
+    plain = plain_table()
     worker = start_command("work lists --corrected")
     (exit_code, unclaimed) = interrupted(
       () => worker.wait_for_exit(1m),
@@ -1327,7 +1328,7 @@ test "whenever a corrected worker is asked to stop, it saves what it has finishe
     ) else return
 
     expect exit_code == 143 and worker.stderr() == ""
-    expect table_now() == plain
+    expect plain_table() == plain
     left = pairs_compared(output("work lists --corrected"))
     expect left >= unclaimed and pairs_compared(worker.stdout()) == 6 - left
   })
@@ -1361,9 +1362,9 @@ test "a watching worker redoes an edited list's pairs, and loads only that list"
     wait(5m)
     expect worker.stderr() == "everypair: Dutch.tsv:1: expected a meaning, a tab and a word\n"
 
-    write_file("lists/Dutch.tsv", corrected)
+    write_file("lists/Dutch.tsv", edited_dutch)
     wait(2s)
-    expect table_now() == corrected_table()
+    expect plain_table() == table_after_edit()
     write_file("lists/Dutch.tsv", "dog\thond")
     wait(2s)
     worker.signal(:term)
@@ -1381,7 +1382,7 @@ test "a corrected watcher corrects an edited list's pairs, even beside a plain o
     _ = start_command("work lists --watch")
     worker = start_command("work lists --corrected --watch -v")
     wait(5s)
-    write_file("lists/Dutch.tsv", corrected)
+    write_file("lists/Dutch.tsv", edited_dutch)
     wait(5s)
     expect without_correction().is_empty()
     lines = worker.stdout().lines()
@@ -1397,9 +1398,9 @@ test "a watching worker notices an edit that keeps the size and the time" with s
   with_lists(() => {
     _ = start_command("work lists --watch")
     wait(5s)
-    correct_dutch(keeps_time: true)
+    edit_dutch(keeps_time: true)
     wait(2s)
-    expect table_now() == corrected_table()
+    expect plain_table() == table_after_edit()
   })
 }
 
@@ -1411,11 +1412,11 @@ test "a watching worker finds an edit that it isn't told of, within a minute" wi
     main_host().run_function(() => file_details.make_symlink("drafts/Dutch.txt", "lists/Dutch.tsv"))
     _ = start_command("work lists --watch")
     wait(5s)
-    write_file("lists/drafts/Dutch.txt", corrected)
+    write_file("lists/drafts/Dutch.txt", edited_dutch)
     wait(5s)
     expect outstanding_count() == 3
     wait(55s)
-    expect table_now() == corrected_table()
+    expect plain_table() == table_after_edit()
   })
 }
 
@@ -1430,9 +1431,9 @@ test "a watching worker follows a list whose ending has capitals" with scenarios
 
     remove_file("lists/Dutch.tsv")
     wait(2s)
-    write_file("lists/Dutch.Tsv", corrected)
+    write_file("lists/Dutch.Tsv", edited_dutch)
     wait(2s)
-    expect table_now() == corrected_table()
+    expect plain_table() == table_after_edit()
   })
 }
 
@@ -1478,10 +1479,10 @@ fn expect_watcher_to_follow(savings: [Saving]) {
     worker = start_command("work lists --watch")
     wait(5s)
     for number, saving in savings {
-      save_dutch(saving, "{corrected}\n# {number}")
+      save_dutch(saving, "{edited_dutch}\n# {number}")
       wait(5s)
       expect worker.stderr() == "" and worker.exit_code() is none
-      expect table_now() == corrected_table()
+      expect plain_table() == table_after_edit()
     }
   })
 }
@@ -1581,10 +1582,10 @@ test "a watching worker misses no edit, whenever it's made" with scenarios {
         wait(5s)  // That's too short for the look that it takes once a minute.
         started
       },
-      _ => write_file("lists/Dutch.tsv", corrected),
+      _ => write_file("lists/Dutch.tsv", edited_dutch),
     ) else return
 
-    expect table_now() == corrected_table()
+    expect plain_table() == table_after_edit()
     expect worker.exit_code() is none and worker.stderr() == ""
   })
 }
@@ -1645,12 +1646,12 @@ fn Folder.take_step(edit self, step: Step) {
   }
 }
 
-fn lists_by(is_corrected: Bool) -> Text {
+fn folder_and_measure(is_corrected: Bool) -> Text {
   if is_corrected { "lists --corrected" } else { "lists" }
 }
 
 fn Folder.work(edit self, is_corrected: Bool) {
-  run = run_command("work {lists_by(is_corrected)}")
+  run = run_command("work {folder_and_measure(is_corrected)}")
   expect run == @report(run.stdout)
   expect pairs_compared(run.stdout) == @model.work(is_corrected)
 }
@@ -1662,7 +1663,7 @@ fn Folder.report(self, stdout: Text) -> CommandResult {
 }
 
 fn Folder.expect_same_reports(self, count: Int, min_shared: Int, is_corrected: Bool) {
-  lists = lists_by(is_corrected)
+  lists = folder_and_measure(is_corrected)
   minimum = "--min-shared {min_shared}"
   expect run_command("table {lists} {minimum}") == @report(@model.table(min_shared, is_corrected))
   run = run_command("table {lists} {minimum} --phylip")
