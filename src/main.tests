@@ -194,7 +194,7 @@ test "lists with mistakes don't make a worker put off blocks that need no loadin
   expect_no_early_loading(mistaken: [0, 1, 8, 9], edited: [])
 }
 
-test "that holds whichever lists have mistakes or edits" (
+test "a worker puts off no block that needs no loading, whichever lists have mistakes or edits" (
   mistaken: List<ListNumber>,
   edited: List<ListNumber>,
 ) with scenarios {
@@ -330,7 +330,7 @@ const method_3_files: List<(Text, Text)> = [
   ),
 ]
 
-test "nor does one show either distance from when notes were cut at their commas" with scenarios {
+test "no report shows either distance from when notes were cut at their commas" with scenarios {
   with_lists(() => {
     write_file("other/A.tsv", "dog\thund (male, old)\ncat\tXXX")
     write_file("other/B.tsv", "dog\tperro (big, old)\ncat\tXXX")
@@ -1166,7 +1166,8 @@ test "an undo at any moment of a worker's run never costs a correction that it m
   })
 }
 
-test "nor does putting back a list that was moved away" with scenarios {
+test "putting back a list at any moment of a worker's run costs no correction that it still had"
+    with scenarios {
   run_as_written()
   with_lists(() => {
     _ = output("work lists --corrected")
@@ -1185,7 +1186,8 @@ test "nor does putting back a list that was moved away" with scenarios {
   })
 }
 
-test "a list that's put back keeps its stale corrections too" with scenarios {
+test "a list that's put back half-written during a worker's run keeps its stale corrections"
+    with scenarios {
   run_as_written()
   with_lists(() => {
     _ = output("work lists --corrected")
@@ -1247,7 +1249,8 @@ test "a kill, a power cut or a failing disk loses no saved result and harms no l
   })
 }
 
-test "nor does it lose a correction, whichever kind of worker it hits" with scenarios {
+test "a kill, a power cut or a failing disk loses no correction, whichever kind of worker it hits"
+    with scenarios {
   with_lists(() => {
     _ = output("work lists --corrected")
     write_file("lists/Danish.tsv", edited_dutch)  // Its pairs share their blocks with Swedish's.
@@ -1277,7 +1280,7 @@ test "a worker that's asked to stop keeps what it has computed, and says how muc
   })
 }
 
-test "whenever it's asked to stop, it saves the block in hand and takes at most one more"
+test "whenever a plain worker is asked to stop, it saves its block and takes at most one more"
     with scenarios {
   run_as_written()
   with_lists(() => {
@@ -1491,7 +1494,7 @@ test "a watching worker carries on in a folder that's restored from a backup" wi
   expect_watcher_to_follow([:folder_swapped, :in_place])
 }
 
-test "it follows any way of saving, after any other" with scenarios {
+test "a watching worker follows any way of saving a list, after any other" with scenarios {
   run_as_written()
   expect_watcher_to_follow([each(Saving.all), each(Saving.all)])
 }
@@ -1721,7 +1724,8 @@ test "after any edits, every report and the work done match a model" (
 }
 
 // Generated steps seldom line up like these.
-test "so they do when a change is undone, whether or not a worker ran in between" with scenarios {
+test "the program matches the model when a change is undone, whether or not a worker ran between"
+    with scenarios {
   run_as_written()
   first_lists: [Lines; 4] = [
     [(:dog, :ab), (:sun, :abc)],
@@ -1747,7 +1751,7 @@ test "so they do when a change is undone, whether or not a worker ran in between
   expect_same_as_model(first_lists, steps, 1, 2)
 }
 
-test "so they do when many edits and plain runs are undone" with scenarios {
+test "the program matches the model when many edits and plain runs are undone" with scenarios {
   run_as_written()
   lines: Lines = [(:dog, :ab), (:sun, :abc)]
   var steps: List<Step> = [:work_corrected]
@@ -1756,7 +1760,8 @@ test "so they do when many edits and plain runs are undone" with scenarios {
   expect_same_as_model([lines, lines, lines, lines], steps + [:work_corrected], 1, 2)
 }
 
-test "so they do when a list with a mistake has no other to be compared with" with scenarios {
+test "the program matches the model when a list with a mistake has no other to be compared with"
+    with scenarios {
   alone: List<Step> = [:remove(:danish), :remove(:german), :remove(:swedish)]
   expect_same_as_model([[], [], [], []], alone + [:toggle_mistake(:dutch), :work], 1, 1)
 }

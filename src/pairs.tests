@@ -15,7 +15,7 @@ test "every pair is in exactly one block" {
   expect_each_pair_in_one_block(List.filled_by(each(0, 1, 2, 60), number => "language {number}"))
 }
 
-test "that holds for any names" (names: List<Text>) {
+test "every pair is in exactly one block, whatever the languages are named" (names: List<Text>) {
   expect_each_pair_in_one_block(Set.of(names).keys())
 }
 

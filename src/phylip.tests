@@ -14,7 +14,7 @@ test "white space and a tree's punctuation become underscores, one for each" {
   expect label(`="!Xóõ"’`) == `="!Xóõ"’`
 }
 
-test "no other character changes" {
+test "a name in a matrix keeps every character but white space and a tree's punctuation" {
   white_space = "\t\n\u{b}\u{c}\r \u{85}\u{a0}\u{1680}\u{2028}\u{2029}\u{202f}\u{205f}\u{3000}"
   reserved = "{white_space}()[]:;,'".char_list()
   for code in 0..0x11_0000 {

@@ -12,11 +12,11 @@ test "a job that needs no loading comes first, even a small one" {
   expect choose_among(["abcz", "ab", "xy"], loaded: "abc") == 1
 }
 
-test "otherwise it's the one that reuses the most" {
+test "if every job needs loading, the one that reuses the most comes first" {
   expect choose_among(["xy", "az", "abxyz"], loaded: "abc") == 2
 }
 
-test "a tie goes to the first" {
+test "of equally good jobs, the first is chosen" {
   expect choose_among(["xy", "pq"], loaded: "") == 0
   expect choose_among(["xy", "az", "bz"], loaded: "ab") == 1
 }

@@ -91,7 +91,7 @@ test "neither the distance nor the chance level is rounded first" {
 }
 
 // Each meaning has its own letter, so the chance level is 1.
-test "an exact half of a millionth rounds to the even digit in a correction too" {
+test "an exact half of a millionth in a corrected distance rounds to the even digit" {
   (changed, expected) = each((1, "0.007812"), (3, "0.023438"))
   letters = List.filled_by(131, number => "{Char.of(u32(0x4e00 + number)) else panic("it's Han")}")
   second = letters[128..128 + changed] + letters[changed..128]

@@ -54,7 +54,7 @@ test "a warning has the file's name as it is now" {
   expect shelf.problems().map(problem => Text(problem.cut(':').0)) == ["Dutch.Tsv"]
 }
 
-test "case matters in the rest of a name" {
+test "case matters in a file's name, apart from its ending" {
   var shelf = surveyed()
   for name in ["dutch.TSV", "É.tsv.TSV", ".Dutch.TSV", ".TSV", "TSV", "ééa", "Dutch.TSV~"] {
     io.save("lists/{name}", "\n")

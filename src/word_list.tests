@@ -105,7 +105,7 @@ test "ASJP's XXX and a spreadsheet's errors are gaps wherever a word can be, but
   expect read_back("XXX\ta") == "xxx=a"
 }
 
-test "a word that's only like one of them is still a word" {
+test "a word that's only like ASJP's XXX or a spreadsheet's error isn't a gap" {
   for gap in placeholders.words() {
     var words: List<Text> = [gap.lower_ascii(), "({gap})", "a (b, {gap}, c)", "{gap} {gap}"]
     for at in 0..gap.size { words.push("{gap[..at]}{gap[at + 1..]}") }
@@ -247,7 +247,9 @@ test "a list is read the same whichever of its cells are quoted" (rows: List<[Sh
   expect_quoting_to_change_nothing(rows.map(row => copy row[..]))
 }
 
-test "so is a row with any number of cells" (row: List<SheetCell>) {
+test "a row with any number of cells is read the same whichever of them are quoted" (
+  row: List<SheetCell>,
+) {
   expect_quoting_to_change_nothing([row])
 }
 
@@ -297,7 +299,7 @@ test "headers change nothing, in any case and wherever they stand" (lines: List<
     == read_back(lines.map(((line, _)) => "{line.characters}\n").join(""))
 }
 
-test "no other line is taken for a header" {
+test "only a line whose cells are meaning and word is taken for a header" {
   expect read_back("meaning\tsense\nword\tword") == "meaning=sense word=word"
   expect read_back("word\tmeaning\ngloss\tform") == "word=meaning gloss=form"
   expect read_back("meaning\tword, sense\nmeanings\tword") == "meaning=word/sense meanings=word"
@@ -331,7 +333,7 @@ test "an invisible character changes nothing, wherever it is" {
   }
 }
 
-test "no other character is ignored, not even the joiners" {
+test "only the listed invisible characters are ignored, and not the joiners" {
   for code in 0x21..0x1_0000 {
     character = Char.of(u32(code)) else continue
     if character.is_space() { continue }
