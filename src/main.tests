@@ -11,8 +11,10 @@ import ./model { Draft, Language, Lines, Model, Style }
 import ./pairs { Pair }
 import ./store { Store }
 
+fn with_empty_disk(scene: fn()) { scenarios.run(main, autostart: false, scene) }
+
 // Danish and Swedish are in one group, so these six pairs are in four blocks.
-fn with_lists(scene: fn()) {
+fn with_four_lists(scene: fn()) {
   files: [(Str, [u8])] = [
     ("lists/Danish.tsv", "dog\thund\nsun\tsol\nwater\tvand"),
     ("lists/Dutch.tsv", "dog\thond\nsun\tzon\nwater\twater"),
@@ -33,14 +35,14 @@ fn output(arguments: Str) -> Text {
 const nothing_to_do = "Compared 0 pairs in 0 blocks, and loaded 0 lists.\n"
 
 test "a worker compares every pair once, and loads every list once" with scenarios {
-  with_lists(() => {
+  with_four_lists(() => {
     expect output("work lists") == "Compared 6 pairs in 4 blocks, and loaded 4 lists.\n"
     expect output("work lists") == nothing_to_do
   })
 }
 
 test "a worker redoes only what a change affects" with scenarios {
-  with_lists(() => {
+  with_four_lists(() => {
     _ = output("work lists")
     write_file("lists/Swedish.tsv", "dog\thund")
     expect output("work lists") == "Compared 3 pairs in 3 blocks, and loaded 4 lists.\n"
@@ -56,7 +58,7 @@ test "a worker redoes only what a change affects" with scenarios {
 
 test "a corrected worker redoes plain results, and no worker redoes a corrected one"
     with scenarios {
-  with_lists(() => {
+  with_four_lists(() => {
     everything = "Compared 6 pairs in 4 blocks, and loaded 4 lists.\n"
     if each(false, true) { expect output("work lists") == everything }
     expect output("work lists --corrected") == everything
@@ -72,7 +74,7 @@ test "a corrected worker redoes plain results, and no worker redoes a corrected 
 }
 
 test "a verbose worker says what it loaded and reused" with scenarios {
-  with_lists(() => {
+  with_four_lists(() => {
     remove_file("lists/Swedish.tsv")
     lines = output("work lists -v").lines().map(line => Text(line.cut(':').1 else ""))
     expect lines[..3] == [
@@ -84,9 +86,9 @@ test "a verbose worker says what it loaded and reused" with scenarios {
 }
 
 // Returns the new and stale pairs, by the names of their blocks.
-fn outstanding_by_block(folder: Str) -> Map<Text, List<Pair>> {
+fn outstanding_by_block() -> Map<Text, List<Pair>> {
   var blocks = Map<Text, List<Pair>>()
-  run = run_command("outstanding {folder}")
+  run = run_command("outstanding lists")
   expect run.stdout.contains("unusable") or run == CommandResult { stdout: run.stdout }
   for line in run.stdout.lines()[1..] {
     cells = line.split('\t').list()
@@ -134,25 +136,25 @@ fn languages_in(pairs: [Pair]) -> Set<Text> {
 test "a worker takes blocks whose lists it has loaded, before any that make it load more"
     with scenarios {
   run_as_written()
-  with_lists(() => {
+  with_empty_disk(() => {
     names = List.filled_by(40, number => "L{number}")
-    for name in names { write_file("many/{name}.tsv", "dog\thund") }
+    for name in names { write_file("lists/{name}.tsv", "dog\thund") }
     edited = each(0, 1, 3, 6)
     if edited > 0 {
       // Now a block needs only the lists of its stale pairs.
-      _ = output("work many")
-      for name in names[..edited] { write_file("many/{name}.tsv", "dog\thond") }
+      _ = output("work lists")
+      for name in names[..edited] { write_file("lists/{name}.tsv", "dog\thond") }
     }
 
-    due = outstanding_by_block("many")
-    lines = output("work many -v").lines()
+    due = outstanding_by_block()
+    lines = output("work lists -v").lines()
     expect_loaded_lists_first(lines[..lines.size - 1], due, Set())
   })
 }
 
 test "workers don't all start on the same block" with scenarios {
   run_as_written()
-  with_lists(() => {
+  with_four_lists(() => {
     var first_lines = Set<Text>()
     for _ in 0..10 {
       main_host().run_function(() => io.remove_tree("lists/.everypair"))
@@ -167,14 +169,14 @@ type ListNumber = Int where 0 <= it < 24
 
 // A block that computes nothing isn't printed, so the worker may have loaded more than this knows.
 fn expect_no_early_loading(mistaken: [ListNumber], edited: [ListNumber]) {
-  with_lists(() => {
-    for number in 0..24 { write_file("many/L{number}.tsv", "dog\thund") }
-    if not edited.is_empty() { _ = output("work many") }
-    for number in edited { write_file("many/L{number}.tsv", "dog\thond") }
-    for number in mistaken { write_file("many/L{number}.tsv", "dog hund") }
+  with_empty_disk(() => {
+    for number in 0..24 { write_file("lists/L{number}.tsv", "dog\thund") }
+    if not edited.is_empty() { _ = output("work lists") }
+    for number in edited { write_file("lists/L{number}.tsv", "dog\thond") }
+    for number in mistaken { write_file("lists/L{number}.tsv", "dog hund") }
 
-    var due = outstanding_by_block("many"), loaded = Set<Text>()
-    lines = run_command("work many -v").stdout.lines()
+    var due = outstanding_by_block(), loaded = Set<Text>()
+    lines = run_command("work lists -v").stdout.lines()
     for line in lines[..lines.size - 1] {
       pairs = due.swap_remove(line.trim_prefix("Block ").cut(':').0) else panic("{line} wasn't due")
       if not line.contains(", 0 lists loaded") {
@@ -203,17 +205,17 @@ test "a worker puts off no block that needs no loading, whichever lists have mis
 
 test "a watching worker still prefers the lists that it loaded before an edit" with scenarios {
   run_as_written()
-  with_lists(() => {
+  with_empty_disk(() => {
     names = List.filled_by(12, number => "L{number}")
-    for name in names[..8] { write_file("many/{name}.tsv", "dog\thund") }
-    worker = start_command("work many -v --watch")
+    for name in names[..8] { write_file("lists/{name}.tsv", "dog\thund") }
+    worker = start_command("work lists -v --watch")
     wait(10s)
     earlier = worker.stdout().lines().size
 
     // Suspending it lets the report see the edits first.
     worker.signal(:stop)
-    for name in names[6..] { write_file("many/{name}.tsv", "dog\thond") }
-    due = outstanding_by_block("many")
+    for name in names[6..] { write_file("lists/{name}.tsv", "dog\thond") }
+    due = outstanding_by_block()
     worker.signal(:cont)
     wait(10s)
     lines = worker.stdout().lines()
@@ -222,7 +224,7 @@ test "a watching worker still prefers the lists that it loaded before an edit" w
 }
 
 test "a list with a mistake holds up only its own pairs" with scenarios {
-  with_lists(() => {
+  with_four_lists(() => {
     write_file("lists/Dutch.tsv", "dog\thond\nsun zon")
     expect run_command("work lists") == CommandResult {
       exit_code: 1,
@@ -233,7 +235,7 @@ test "a list with a mistake holds up only its own pairs" with scenarios {
 }
 
 test "a list whose lines end in CR alone isn't taken for one long comment" with scenarios {
-  with_lists(() => {
+  with_four_lists(() => {
     write_file("lists/Dutch.tsv", "# Dutch\rdog\thond\rsun\tzon\rwater\twater\r")
     run = run_command("work lists")
     expect run.stderr == "everypair: Dutch.tsv:1: lines have to end in LF or CR LF\n"
@@ -243,16 +245,16 @@ test "a list whose lines end in CR alone isn't taken for one long comment" with 
 }
 
 test "C.TSV is the language C, which is unusable beside C.tsv" with scenarios {
-  with_lists(() => {
-    write_file("other/A.tsv", "dog\tpata\nsun\ttaka\neye\tkapa\n")
-    write_file("other/B.tsv", "dog\tpfot, hund\nsun\ttag\neye\tkopf\n")
-    write_file("other/C.TSV", "dog\tkaka\nsun\ttata\neye\tpapa\n")
-    expect output("work other --corrected") == "Compared 3 pairs in 3 blocks, and loaded 3 lists.\n"
-    expect output("table other --phylip --min-shared 1")
+  with_empty_disk(() => {
+    write_file("lists/A.tsv", "dog\tpata\nsun\ttaka\neye\tkapa\n")
+    write_file("lists/B.tsv", "dog\tpfot, hund\nsun\ttag\neye\tkopf\n")
+    write_file("lists/C.TSV", "dog\tkaka\nsun\ttata\neye\tpapa\n")
+    expect output("work lists --corrected") == "Compared 3 pairs in 3 blocks, and loaded 3 lists.\n"
+    expect output("table lists --phylip --min-shared 1")
       .ends_with("\nC          0.333333 0.750000 0.000000\n")
 
-    write_file("other/C.tsv", "dog\tkaka\n")
-    expect run_command("outstanding other") == CommandResult {
+    write_file("lists/C.tsv", "dog\tkaka\n")
+    expect run_command("outstanding lists") == CommandResult {
       exit_code: 1,
       stdout: tabbed(["first second reason claimed", "A C unusable no", "B C unusable no"]),
       stderr: "everypair: C.TSV and C.tsv: a language can have only one file\n",
@@ -261,7 +263,7 @@ test "C.TSV is the language C, which is unusable beside C.tsv" with scenarios {
 }
 
 test "a damaged block is computed again" with scenarios {
-  with_lists(() => {
+  with_four_lists(() => {
     _ = output("work lists")
     write_file("lists/.everypair/block-47.v4", "noise")
     run = run_command("work lists")
@@ -278,17 +280,17 @@ const earlier_block =
 
 test "results that an earlier version measured another way are neither used nor replaced"
     with scenarios {
-  with_lists(() => {
-    write_file("other/A.tsv", "woman\tस्त्री")
-    write_file("other/B.tsv", "woman\tस्त्रा")
+  with_empty_disk(() => {
+    write_file("lists/A.tsv", "woman\tस्त्री")
+    write_file("lists/B.tsv", "woman\tस्त्रा")
     saved = codec.from_hex(earlier_block) else panic("it's hex")
-    write_file("other/.everypair/block-1b", saved)
-    expect output("outstanding other") == tabbed(["first second reason claimed", "A B new no"])
+    write_file("lists/.everypair/block-1b", saved)
+    expect output("outstanding lists") == tabbed(["first second reason claimed", "A B new no"])
 
-    _ = output("work other")
-    expect output("table other --min-shared 1")
+    _ = output("work lists")
+    expect output("table lists --min-shared 1")
       == tabbed(["language A B", "A 0.000000 0.333333", "B 0.333333 0.000000"])
-    expect read_file_bytes("other/.everypair/block-1b") == saved
+    expect read_file_bytes("lists/.everypair/block-1b") == saved
   })
 }
 
@@ -298,20 +300,20 @@ const method_2_block =
     + "f64a9829ff3dc8031fee3a2185fbc0d54382d02520841f12873c9762353cfc1f9cd6ee94f83f988c"
 
 test "no report shows a distance from an earlier way of reading the lists" with scenarios {
-  with_lists(() => {
-    write_file("other/A.tsv", "dog\thund\ncat\t–")
-    write_file("other/B.tsv", "dog\tperro\ncat\t–")
+  with_empty_disk(() => {
+    write_file("lists/A.tsv", "dog\thund\ncat\t–")
+    write_file("lists/B.tsv", "dog\tperro\ncat\t–")
     saved = codec.from_hex(method_2_block) else panic("it's hex")
-    write_file("other/.everypair/block-1b.v2", saved)
-    expect output("table other --min-shared 1")
+    write_file("lists/.everypair/block-1b.v2", saved)
+    expect output("table lists --min-shared 1")
       == tabbed(["language A B", "A 0.000000 outstanding", "B outstanding 0.000000"])
-    expect output("neighbors other --min-shared 1")
+    expect output("neighbors lists --min-shared 1")
       == tabbed(["language rank neighbor distance shared outstanding", "A     1", "B     1"])
 
-    expect output("work other") == "Compared 1 pair in 1 block, and loaded 2 lists.\n"
-    expect output("table other --min-shared 1")
+    expect output("work lists") == "Compared 1 pair in 1 block, and loaded 2 lists.\n"
+    expect output("table lists --min-shared 1")
       == tabbed(["language A B", "A 0.000000 1.000000", "B 1.000000 0.000000"])
-    expect read_file_bytes("other/.everypair/block-1b.v2") == saved
+    expect read_file_bytes("lists/.everypair/block-1b.v2") == saved
   })
 }
 
@@ -331,21 +333,21 @@ const method_3_files: List<(Text, Text)> = [
 ]
 
 test "no report shows either distance from when notes were cut at their commas" with scenarios {
-  with_lists(() => {
-    write_file("other/A.tsv", "dog\thund (male, old)\ncat\tXXX")
-    write_file("other/B.tsv", "dog\tperro (big, old)\ncat\tXXX")
+  with_empty_disk(() => {
+    write_file("lists/A.tsv", "dog\thund (male, old)\ncat\tXXX")
+    write_file("lists/B.tsv", "dog\tperro (big, old)\ncat\tXXX")
     for (name, hex) in method_3_files {
-      write_file("other/.everypair/{name}", codec.from_hex(hex) else panic("it's hex"))
+      write_file("lists/.everypair/{name}", codec.from_hex(hex) else panic("it's hex"))
     }
 
-    expect output("table other --min-shared 1{each("", " --corrected")}")
+    expect output("table lists --min-shared 1{each("", " --corrected")}")
       == tabbed(["language A B", "A 0.000000 outstanding", "B outstanding 0.000000"])
-    expect output("work other") == "Compared 1 pair in 1 block, and loaded 2 lists.\n"
+    expect output("work lists") == "Compared 1 pair in 1 block, and loaded 2 lists.\n"
   })
 }
 
 test "a folder that's missing is an error" with scenarios {
-  with_lists(() => {
+  with_four_lists(() => {
     expect run_command("work typo")
       == CommandResult { exit_code: 2, stderr: "everypair: \"typo\": no such file or folder\n" }
   })
@@ -355,7 +357,7 @@ test "a folder that's missing is an error" with scenarios {
 fn tabbed(rows: [Str]) -> Text { rows.map(row => row.replace(" ", "\t") + "\n").join("") }
 
 test "the table has every distance, both ways round" with scenarios {
-  with_lists(() => {
+  with_four_lists(() => {
     _ = output("work lists")
     expect output("table lists --min-shared 3") == tabbed([
       "language Danish Dutch German Swedish",
@@ -369,7 +371,7 @@ test "the table has every distance, both ways round" with scenarios {
 
 test "an edit takes a list's distances out of the table, and too few meanings keep them out"
     with scenarios {
-  with_lists(() => {
+  with_four_lists(() => {
     remove_file("lists/German.tsv")
     _ = output("work lists")
     write_file("lists/Dutch.tsv", "dog\thond\nsun\tzon\nwater\t?")
@@ -388,29 +390,29 @@ test "an edit takes a list's distances out of the table, and too few meanings ke
 }
 
 test "a pair needs 20 shared meanings by default, and never fewer than 1" with scenarios {
-  with_lists(() => {
+  with_empty_disk(() => {
     count = each(19, 20)
     for name in ["A", "B"] {
-      write_file("other/{name}.tsv", List.filled_by(count, number => "{number}\tword").join("\n"))
+      write_file("lists/{name}.tsv", List.filled_by(count, number => "{number}\tword").join("\n"))
     }
 
-    _ = output("work other")
-    expect output("neighbors other").contains("0.000000") == (count == 20)
-    expect output("status other").contains("incomparable     1") == (count == 19)
-    expect output("table other").contains("incomparable") == (count == 19)
-    expect run_command("table other --min-shared 0").exit_code == 2
+    _ = output("work lists")
+    expect output("neighbors lists").contains("0.000000") == (count == 20)
+    expect output("status lists").contains("incomparable     1") == (count == 19)
+    expect output("table lists").contains("incomparable") == (count == 19)
+    expect run_command("table lists --min-shared 0").exit_code == 2
   })
 }
 
 // Compares the lists, which have to be usable, and returns the rows of `neighbors`.
 fn neighbors_among(lists: [(Str, Str)], summary: Str) -> List<Text> {
-  for (name, contents) in lists { write_file("other/{name}.tsv", contents) }
-  expect output("work other") == "{summary}\n"
-  output("neighbors other --min-shared 1").lines()[1..].map(row => row.replace("\t", " "))
+  for (name, contents) in lists { write_file("lists/{name}.tsv", contents) }
+  expect output("work lists") == "{summary}\n"
+  output("neighbors lists --min-shared 1").lines()[1..].map(row => row.replace("\t", " "))
 }
 
 test "a spreadsheet's quotes aren't letters, but those of X-SAMPA and ASJP are" with scenarios {
-  with_lists(() => {
+  with_empty_disk(() => {
     quoted = [
       [`"# from the sheet, 2nd copy"`, `""`].join("\t"),
       [`"Meaning"`, `"Word"`].join("\t"),
@@ -439,7 +441,7 @@ test "a spreadsheet's quotes aren't letters, but those of X-SAMPA and ASJP are" 
 }
 
 test "dashes and question marks aren't a match, or a shared meaning" with scenarios {
-  with_lists(() => {
+  with_empty_disk(() => {
     lists: [(Str, Str)] = [
       ("A", "dog\thund\ncat\t–\nsun\t??, sol\nmoon\t—?\nfoot\t-ka\n"),
       ("B", "dog\tperro\ncat\t–\nsun\t??, sal\nmoon\t—?\nfoot\t?ka\n"),
@@ -451,7 +453,7 @@ test "dashes and question marks aren't a match, or a shared meaning" with scenar
 }
 
 test "a comma in a note doesn't make different words identical" with scenarios {
-  with_lists(() => {
+  with_empty_disk(() => {
     lists: [(Str, Str)] = [("A", "dog\thund (male, old)\n"), ("B", "dog\tperro (big, old)\n")]
     expect neighbors_among(lists, "Compared 1 pair in 1 block, and loaded 2 lists.")
       == ["A 1 B 0.562500 1 0", "B 1 A 0.562500 1 0"]
@@ -459,7 +461,7 @@ test "a comma in a note doesn't make different words identical" with scenarios {
 }
 
 test "two missing words aren't a match, or a shared meaning" with scenarios {
-  with_lists(() => {
+  with_empty_disk(() => {
     missing = each("XXX", "#NAME?")
     (first, second) = ("dog\thund\ncat\t{missing}\n", "dog\tperro\ncat\t{missing}\n")
     lists: [(Str, Str)] = [("A", first), ("B", second)]
@@ -469,7 +471,7 @@ test "two missing words aren't a match, or a shared meaning" with scenarios {
 }
 
 test "notes and missing words can be among synonyms" with scenarios {
-  with_lists(() => {
+  with_empty_disk(() => {
     first = "dog\thund (male, old)\nfish\tvisk [n., pl.], fisk\nsun\tso(l, sun\ncat\tXXX\n"
       + "moon\t#NAME?, mond\nstar\txxx\neye\t#N/A\n"
     second = "dog\t\"perro (big, old)\"\nfish\tpez [n., pl.], fisch\nsun\tsun\ncat\tXXX\n"
@@ -481,13 +483,13 @@ test "notes and missing words can be among synonyms" with scenarios {
 }
 
 test "a header isn't a 20th shared meaning, and a name may begin with =" with scenarios {
-  with_lists(() => {
+  with_empty_disk(() => {
     pata = List.filled_by(19, number => "m{number + 1}\tpata\n").join("")
-    write_file("other/=Hoan.tsv", "meaning\tword\n{pata}meaning\tsense\n")
-    write_file("other/B.tsv", "Meaning\tWord\n{pata.replace("pata", "pati")}")
-    write_file("other/C.tsv", "{pata}MEANING\tWORD\t\nmeaning\tsenso\n")
-    expect output("work other") == "Compared 3 pairs in 3 blocks, and loaded 3 lists.\n"
-    expect output("table other") == tabbed([
+    write_file("lists/=Hoan.tsv", "meaning\tword\n{pata}meaning\tsense\n")
+    write_file("lists/B.tsv", "Meaning\tWord\n{pata.replace("pata", "pati")}")
+    write_file("lists/C.tsv", "{pata}MEANING\tWORD\t\nmeaning\tsenso\n")
+    expect output("work lists") == "Compared 3 pairs in 3 blocks, and loaded 3 lists.\n"
+    expect output("table lists") == tabbed([
       "language =Hoan B C",
       "=Hoan 0.000000 incomparable 0.010000",
       "B incomparable 0.000000 incomparable",
@@ -497,7 +499,7 @@ test "a header isn't a 20th shared meaning, and a name may begin with =" with sc
 }
 
 test "the invisible characters in pasted text don't change a distance" with scenarios {
-  with_lists(() => {
+  with_empty_disk(() => {
     pasted = [
       "dog\thund\u{200e}\n",
       "\u{feff}# second part\n",
@@ -518,9 +520,9 @@ test "the invisible characters in pasted text don't change a distance" with scen
 }
 
 test "a name can't break the table's columns" with scenarios {
-  with_lists(() => {
-    write_file("other/a\tb.tsv", "\n")
-    expect output("table other") == "language\t\"a\tb\"\n\"a\tb\"\t0.000000\n"
+  with_empty_disk(() => {
+    write_file("lists/a\tb.tsv", "\n")
+    expect output("table lists") == "language\t\"a\tb\"\n\"a\tb\"\t0.000000\n"
   })
 }
 
@@ -530,14 +532,14 @@ fn refusal(reasons: [Str]) -> CommandResult {
 }
 
 test "the table can be a PHYLIP matrix, until two names come out the same" with scenarios {
-  with_lists(() => {
-    write_file("other/Dutch.tsv", "hand\thand\nfish\tvis\nname\tnaam\n")
-    write_file("other/Old Norse.tsv", "hand\thond\nfish\tfiskr\nname\tnafn\n")
-    write_file("other/K'iche' (Nahuala).tsv", "hand\tqab\nfish\tkar\nname\tbi\n")
-    write_file("other/Éwé.tsv", "hand\tasi\nfish\takpa\nname\tnko\n")
+  with_empty_disk(() => {
+    write_file("lists/Dutch.tsv", "hand\thand\nfish\tvis\nname\tnaam\n")
+    write_file("lists/Old Norse.tsv", "hand\thond\nfish\tfiskr\nname\tnafn\n")
+    write_file("lists/K'iche' (Nahuala).tsv", "hand\tqab\nfish\tkar\nname\tbi\n")
+    write_file("lists/Éwé.tsv", "hand\tasi\nfish\takpa\nname\tnko\n")
     everything = "Compared 6 pairs in 6 blocks, and loaded 4 lists.\n"
-    expect output("work other") == everything
-    expect output("table other --phylip --min-shared 3") == """
+    expect output("work lists") == everything
+    expect output("table lists --phylip --min-shared 3") == """
       4
       Dutch      0.000000 0.916667 0.450000 0.833333
       K_iche___Nahuala_ 0.916667 0.000000 0.933333 0.916667
@@ -546,8 +548,8 @@ test "the table can be a PHYLIP matrix, until two names come out the same" with 
 
       """
 
-    expect output("work other --corrected") == everything
-    expect output("table other --phylip --corrected --min-shared 3") == """
+    expect output("work lists --corrected") == everything
+    expect output("table lists --phylip --corrected --min-shared 3") == """
       4
       Dutch      0.000000 1.118644 0.469565 0.869565
       K_iche___Nahuala_ 1.118644 0.000000 1.056604 0.970588
@@ -556,23 +558,23 @@ test "the table can be a PHYLIP matrix, until two names come out the same" with 
 
       """
 
-    write_file("other/Old_Norse.tsv", "hand\thond\nfish\tfisk\nname\tnamn\n")
-    expect output("work other") == "Compared 4 pairs in 4 blocks, and loaded 5 lists.\n"
-    expect run_command("table other --phylip --min-shared 3")
+    write_file("lists/Old_Norse.tsv", "hand\thond\nfish\tfisk\nname\tnamn\n")
+    expect output("work lists") == "Compared 4 pairs in 4 blocks, and loaded 5 lists.\n"
+    expect run_command("table lists --phylip --min-shared 3")
       == refusal([`"Old Norse" and "Old_Norse" would both be named Old_Norse`])
   })
 }
 
 test "a matrix of no lists or one needs no work" with scenarios {
-  with_lists(() => {
-    write_file("other/notes.txt", "No lists yet.\n")
-    expect output("table other --phylip") == "0\n"
+  with_empty_disk(() => {
+    write_file("lists/notes.txt", "No lists yet.\n")
+    expect output("table lists --phylip") == "0\n"
 
-    write_file("other/Low German.tsv", "hand\thand\nfish\tfisch\nname\tnaam\n")
-    expect output("table other --phylip") == "1\nLow_German 0.000000\n"
+    write_file("lists/Low German.tsv", "hand\thand\nfish\tfisch\nname\tnaam\n")
+    expect output("table lists --phylip") == "1\nLow_German 0.000000\n"
 
-    write_file("other/Low German.tsv", "hand hand")
-    expect run_command("table other --phylip") == CommandResult {
+    write_file("lists/Low German.tsv", "hand hand")
+    expect run_command("table lists --phylip") == CommandResult {
       exit_code: 1,
       stdout: "1\nLow_German 0.000000\n",
       stderr: "everypair: Low German.tsv:1: expected a meaning, a tab and a word\n",
@@ -581,7 +583,7 @@ test "a matrix of no lists or one needs no work" with scenarios {
 }
 
 test "there's no matrix while any pair lacks a distance" with scenarios {
-  with_lists(() => {
+  with_four_lists(() => {
     command = "table lists --phylip --min-shared 3"
     all_outstanding = refusal([`"Danish" and "Dutch" are an outstanding pair (1 of 6)`])
     expect run_command(command) == all_outstanding
@@ -598,11 +600,11 @@ test "there's no matrix while any pair lacks a distance" with scenarios {
 }
 
 test "a refused matrix gets all of its reasons at once" with scenarios {
-  with_lists(() => {
-    for name in ["a\nb", "a b", "a;b"] { write_file("other/{name}.tsv", "dog\thund") }
-    write_file("other/c.tsv", "dog hund")
-    _ = run_command("work other")
-    run = run_command("table other --phylip")
+  with_empty_disk(() => {
+    for name in ["a\nb", "a b", "a;b"] { write_file("lists/{name}.tsv", "dog\thund") }
+    write_file("lists/c.tsv", "dog hund")
+    _ = run_command("work lists")
+    run = run_command("table lists --phylip")
     expect run.exit_code == 2 and run.stdout == ""
     expect run.stderr.lines() == [
       "everypair: c.tsv:1: expected a meaning, a tab and a word",
@@ -615,14 +617,14 @@ test "a refused matrix gets all of its reasons at once" with scenarios {
 }
 
 test "only the table can be a matrix" with scenarios {
-  with_lists(() => {
+  with_four_lists(() => {
     run = run_command("{each("work", "neighbors", "outstanding", "status")} lists --phylip")
     expect run.exit_code == 2 and run.stdout == "" and run.stderr.contains("--phylip")
   })
 }
 
 test "each language's nearest neighbors are listed in order" with scenarios {
-  with_lists(() => {
+  with_four_lists(() => {
     _ = output("work lists")
     expect output("neighbors lists -n 2 --min-shared 3") == tabbed([
       "language rank neighbor distance shared outstanding",
@@ -639,7 +641,7 @@ test "each language's nearest neighbors are listed in order" with scenarios {
 }
 
 test "neighbors share a rank if they tie, and are never stale or incomparable" with scenarios {
-  with_lists(() => {
+  with_four_lists(() => {
     write_file("lists/Gothic.tsv", "dog\thund")
     write_file("lists/Scanian.tsv", "dog\thund\nsun\tsol\nwater\tvatten")
     _ = output("work lists")
@@ -660,7 +662,7 @@ test "neighbors share a rank if they tie, and are never stale or incomparable" w
 
 test "three neighbors are listed by default, and the rank after a tie skips a number"
     with scenarios {
-  with_lists(() => {
+  with_four_lists(() => {
     write_file("lists/Scanian.tsv", "dog\thund\nsun\tsol\nwater\tvatten")
     _ = output("work lists")
     expect output("neighbors lists --min-shared 3").starts_with(tabbed([
@@ -674,7 +676,7 @@ test "three neighbors are listed by default, and the rank after a tie skips a nu
 }
 
 test "outstanding pairs are listed with their reasons" with scenarios {
-  with_lists(() => {
+  with_four_lists(() => {
     _ = output("work lists")
     expect output("outstanding lists") == tabbed(["first second reason claimed"])
 
@@ -702,7 +704,7 @@ test "outstanding pairs are listed with their reasons" with scenarios {
 }
 
 test "the status counts each pair once" with scenarios {
-  with_lists(() => {
+  with_four_lists(() => {
     write_file("lists/Gothic.tsv", "dog\thunds")
     _ = output("work lists")
     write_file("lists/Dutch.tsv", "dog\thont")
@@ -718,16 +720,13 @@ test "the status counts each pair once" with scenarios {
 }
 
 test "the reports follow one folder through an edit, a mistake and a damaged block" with scenarios {
-  files: [(Str, [u8])] = [
-    ("lists/A.tsv", "hand\tm\u{e3}o\nsun\tsol\n"),
-    ("lists/B.tsv", "HAND\tma\u{303}o\nsun\tsun\nsun\tsol\n"),
-    ("lists/C.tsv", "hand\tmano\nsun\tSol\n"),
-    (`lists/k"at.tsv`, "hand\tmao\nsun\tsol\n"),
-    ("lists/.draft.tsv", "no tab\n"),
-    ("lists/old/Z.tsv", "hand\tmao\n"),
-  ]
-
-  scenarios.run(main, autostart: false, files: files, () => {
+  with_empty_disk(() => {
+    write_file("lists/A.tsv", "hand\tm\u{e3}o\nsun\tsol\n")
+    write_file("lists/B.tsv", "HAND\tma\u{303}o\nsun\tsun\nsun\tsol\n")
+    write_file("lists/C.tsv", "hand\tmano\nsun\tSol\n")
+    write_file(`lists/k"at.tsv`, "hand\tmao\nsun\tsol\n")
+    write_file("lists/.draft.tsv", "no tab\n")
+    write_file("lists/old/Z.tsv", "hand\tmao\n")
     expect output("work lists") == "Compared 6 pairs in 6 blocks, and loaded 4 lists.\n"
     expect output("neighbors lists -n 1 --min-shared 2") == tabbed([
       "language rank neighbor distance shared outstanding",
@@ -783,15 +782,15 @@ test "the reports follow one folder through an edit, a mistake and a damaged blo
 }
 
 test "reports go by the measure that's asked for, whichever workers have run" with scenarios {
-  with_lists(() => {
-    write_file("other/A.tsv", "dog\tpata\nsun\ttaka\neye\tkapa\n")
-    write_file("other/B.tsv", "dog\tpfot, hund\nsun\ttag\neye\tkopf\nmoon\tmond\n")
-    write_file("other/C.tsv", "dog\tkaka\nsun\ttata\neye\tpapa\n")
-    expect output("work other") == "Compared 3 pairs in 3 blocks, and loaded 3 lists.\n"
+  with_empty_disk(() => {
+    write_file("lists/A.tsv", "dog\tpata\nsun\ttaka\neye\tkapa\n")
+    write_file("lists/B.tsv", "dog\tpfot, hund\nsun\ttag\neye\tkopf\nmoon\tmond\n")
+    write_file("lists/C.tsv", "dog\tkaka\nsun\ttata\neye\tpapa\n")
+    expect output("work lists") == "Compared 3 pairs in 3 blocks, and loaded 3 lists.\n"
 
-    write_file("other/D.tsv", "dog\ttaka\nsun\tpata\neye\t?\n")
-    write_file("other/E.tsv", "eye\tkop\nmoon\tmaan\n")
-    expect output("outstanding other --corrected") == tabbed([
+    write_file("lists/D.tsv", "dog\ttaka\nsun\tpata\neye\t?\n")
+    write_file("lists/E.tsv", "eye\tkop\nmoon\tmaan\n")
+    expect output("outstanding lists --corrected") == tabbed([
       "first second reason claimed",
       "A B uncorrected no",
       "A C uncorrected no",
@@ -805,9 +804,9 @@ test "reports go by the measure that's asked for, whichever workers have run" wi
       "D E new no",
     ])
 
-    expect output("work other --corrected")
+    expect output("work lists --corrected")
       == "Compared 10 pairs in 10 blocks, and loaded 5 lists.\n"
-    expect output("table other --corrected --min-shared 1") == tabbed([
+    expect output("table lists --corrected --min-shared 1") == tabbed([
       "language A B C D E",
       "A 0.000000 0.636364 1.000000 incomparable incomparable",
       "B 0.636364 0.000000 0.900000 1.400000 0.571429",
@@ -816,7 +815,7 @@ test "reports go by the measure that's asked for, whichever workers have run" wi
       "E incomparable 0.571429 incomparable incomparable 0.000000",
     ])
 
-    expect output("table other --min-shared 1") == tabbed([
+    expect output("table lists --min-shared 1") == tabbed([
       "language A B C D E",
       "A 0.000000 0.583333 0.333333 0.500000 0.500000",
       "B 0.583333 0.000000 0.750000 0.875000 0.500000",
@@ -825,9 +824,9 @@ test "reports go by the measure that's asked for, whichever workers have run" wi
       "E 0.500000 0.500000 0.750000 incomparable 0.000000",
     ])
 
-    write_file("other/E.tsv", "eye\tkop\nmoon\tmand\n")
-    expect output("work other") == "Compared 4 pairs in 4 blocks, and loaded 5 lists.\n"
-    expect output("neighbors other --corrected -n 1 --min-shared 3") == tabbed([
+    write_file("lists/E.tsv", "eye\tkop\nmoon\tmand\n")
+    expect output("work lists") == "Compared 4 pairs in 4 blocks, and loaded 5 lists.\n"
+    expect output("neighbors lists --corrected -n 1 --min-shared 3") == tabbed([
       "language rank neighbor distance shared outstanding",
       "A 1 B 0.636364 3 1",
       "B 1 A 0.636364 3 1",
@@ -836,20 +835,20 @@ test "reports go by the measure that's asked for, whichever workers have run" wi
       "E     4",
     ])
 
-    expect output("work other --corrected") == "Compared 4 pairs in 4 blocks, and loaded 5 lists.\n"
+    expect output("work lists --corrected") == "Compared 4 pairs in 4 blocks, and loaded 5 lists.\n"
   })
 }
 
 test "a pair with no correction is outstanding, however few meanings it shares" with scenarios {
-  with_lists(() => {
-    write_file("other/A.tsv", "dog\thund")
-    write_file("other/B.tsv", each("dog\thond", "sun\tzon"))
-    _ = output("work other")
-    expect output("table other --corrected")
+  with_empty_disk(() => {
+    write_file("lists/A.tsv", "dog\thund")
+    write_file("lists/B.tsv", each("dog\thond", "sun\tzon"))
+    _ = output("work lists")
+    expect output("table lists --corrected")
       == tabbed(["language A B", "A 0.000000 outstanding", "B outstanding 0.000000"])
-    expect output("status other --corrected").contains("outstanding      1")
-    _ = output("work other --corrected")
-    expect output("status other --corrected").contains("incomparable     1")
+    expect output("status lists --corrected").contains("outstanding      1")
+    _ = output("work lists --corrected")
+    expect output("status lists --corrected").contains("incomparable     1")
   })
 }
 
@@ -860,32 +859,32 @@ const uncorrected_block =
 
 test "a block in the layout from before there were corrections is read as plain results"
     with scenarios {
-  with_lists(() => {
-    write_file("other/A.tsv", "dog\thund\nsun\tsol")
-    write_file("other/B.tsv", "dog\thond\nsun\tzon")
+  with_empty_disk(() => {
+    write_file("lists/A.tsv", "dog\thund\nsun\tsol")
+    write_file("lists/B.tsv", "dog\thond\nsun\tzon")
     saved = codec.from_hex(uncorrected_block) else panic("it's hex")
-    write_file("other/.everypair/block-1b.v4", saved)
-    expect output("work other") == nothing_to_do
-    expect output("table other --min-shared 1")
+    write_file("lists/.everypair/block-1b.v4", saved)
+    expect output("work lists") == nothing_to_do
+    expect output("table lists --min-shared 1")
       == tabbed(["language A B", "A 0.000000 0.458333", "B 0.458333 0.000000"])
-    expect output("outstanding other --corrected")
+    expect output("outstanding lists --corrected")
       == tabbed(["first second reason claimed", "A B uncorrected no"])
   })
 }
 
 test "a block's plain file never hides its corrections" with scenarios {
-  with_lists(() => {
-    write_file("other/A.tsv", "dog\thund\nsun\tsol")
-    write_file("other/B.tsv", "dog\thond\nsun\tzon")
-    _ = output("work other --corrected")
+  with_empty_disk(() => {
+    write_file("lists/A.tsv", "dog\thund\nsun\tsol")
+    write_file("lists/B.tsv", "dog\thond\nsun\tzon")
+    _ = output("work lists --corrected")
     saved = codec.from_hex(uncorrected_block) else panic("it's hex")
-    write_file("other/.everypair/block-1b.v4", saved)
-    expect output("work other --corrected") == nothing_to_do
+    write_file("lists/.everypair/block-1b.v4", saved)
+    expect output("work lists --corrected") == nothing_to_do
   })
 }
 
 test "blocks that others hold are reported, and waited for" with scenarios {
-  with_lists(() => {
+  with_four_lists(() => {
     worker = main_host().run_function(() => {
       store = Store.new("lists")
       store.create()
@@ -946,7 +945,7 @@ fn expect_only_dutch_outstanding() {
 }
 
 test "workers that run at once share the pairs, and compute none twice" with scenarios {
-  with_lists(() => {
+  with_four_lists(() => {
     write_file("lists/Dutch.tsv", edited_dutch)
     summaries = simulate(only: [], () => tasks.map_index(3, _ => output("work lists")))
     expect summaries.sum(summary => pairs_compared(summary)) == 6
@@ -966,7 +965,7 @@ fn expect_tables_of_a_fresh_start() {
 }
 
 test "plain and corrected workers that run at once correct each pair just once" with scenarios {
-  with_lists(() => {
+  with_four_lists(() => {
     counts = simulate(only: [], () => tasks.map_index(4, number => {
       pairs_compared(output("work {folder_and_measure(is_corrected: number % 2 == 0)}"))
     }))
@@ -998,7 +997,7 @@ fn dutch_pairs_outstanding(claimed: Str) -> Int {
 
 test "an edit at any moment of a worker's run never leaves an old distance" with scenarios {
   run_as_written()  // The shorter tests above try the same code on damaged inputs.
-  with_lists(() => {
+  with_four_lists(() => {
     (summary, not_begun) = interrupted(
       () => output("work lists"),
       _ => {
@@ -1017,7 +1016,7 @@ test "an edit at any moment of a worker's run never leaves an old distance" with
 
 test "a worker waits for a block that's held, and takes over when its holder is killed"
     with scenarios {
-  with_lists(() => {
+  with_four_lists(() => {
     write_file("lists/Dutch.tsv", edited_dutch)
     _ = interrupted(
       () => run_command("work lists"),
@@ -1057,7 +1056,7 @@ fn edit_dutch(keeps_time: Bool) {
 test "a worker that has an old revision doesn't replace another's results from the new one"
     with scenarios {
   run_as_written()
-  with_lists(() => {
+  with_four_lists(() => {
     keeps_time = each(false, true)
     (summary, (owed, in_hand)) = interrupted(
       () => output("work lists"),
@@ -1087,7 +1086,7 @@ fn without_correction() -> Set<Text> {
 }
 
 test "saving an unchanged list slowly, under a watcher, costs no correction" with scenarios {
-  with_lists(() => {
+  with_four_lists(() => {
     write_file("lists/Dutch.tsv", edited_dutch)
     _ = output("work lists --corrected")
     worker = start_command("work {folder_and_measure(is_corrected: each(false, true))} --watch")
@@ -1104,32 +1103,32 @@ test "saving an unchanged list slowly, under a watcher, costs no correction" wit
 }
 
 test "an empty list is unusable, and a half-written one costs no correction" with scenarios {
-  with_lists(() => {
+  with_empty_disk(() => {
     whole = "dog\tpata\nsun\ttaka\neye\tkapa\n"
-    write_file("other/A.tsv", whole)
-    write_file("other/B.tsv", "dog\tpfot, hund\nsun\ttag\neye\tkopf\n")
-    write_file("other/C.tsv", "dog\tkaka\nsun\ttata\neye\tpapa\n")
-    expect output("work other --corrected") == "Compared 3 pairs in 3 blocks, and loaded 3 lists.\n"
+    write_file("lists/A.tsv", whole)
+    write_file("lists/B.tsv", "dog\tpfot, hund\nsun\ttag\neye\tkopf\n")
+    write_file("lists/C.tsv", "dog\tkaka\nsun\ttata\neye\tpapa\n")
+    expect output("work lists --corrected") == "Compared 3 pairs in 3 blocks, and loaded 3 lists.\n"
 
-    write_file("other/A.tsv", "")
-    expect run_command("outstanding other") == CommandResult {
+    write_file("lists/A.tsv", "")
+    expect run_command("outstanding lists") == CommandResult {
       exit_code: 1,
       stdout: tabbed(["first second reason claimed", "A B unusable no", "A C unusable no"]),
       stderr: "everypair: A.tsv: the file is empty\n",
     }
 
-    write_file("other/A.tsv", "dog\tpata\nsun\tta")
-    expect output("work other") == "Compared 2 pairs in 2 blocks, and loaded 3 lists.\n"
+    write_file("lists/A.tsv", "dog\tpata\nsun\tta")
+    expect output("work lists") == "Compared 2 pairs in 2 blocks, and loaded 3 lists.\n"
 
-    write_file("other/A.tsv", whole)
-    expect output("table other --corrected --min-shared 1") == tabbed([
+    write_file("lists/A.tsv", whole)
+    expect output("table lists --corrected --min-shared 1") == tabbed([
       "language A B C",
       "A 0.000000 0.636364 1.000000",
       "B 0.636364 0.000000 0.900000",
       "C 1.000000 0.900000 0.000000",
     ])
 
-    expect output("table other --min-shared 1") == tabbed([
+    expect output("table lists --min-shared 1") == tabbed([
       "language A B C",
       "A 0.000000 0.583333 0.333333",
       "B 0.583333 0.000000 0.750000",
@@ -1142,7 +1141,7 @@ test "an undo at any moment of a worker's run never costs a correction that it m
     with scenarios {
   run_as_written()
   set_time_limit(120s)
-  with_lists(() => {
+  with_four_lists(() => {
     write_file("lists/Dutch.tsv", edited_dutch)
     _ = output("work lists --corrected")
     expected = output("table lists --corrected --min-shared 1")
@@ -1169,7 +1168,7 @@ test "an undo at any moment of a worker's run never costs a correction that it m
 test "putting back a list at any moment of a worker's run costs no correction that it still had"
     with scenarios {
   run_as_written()
-  with_lists(() => {
+  with_four_lists(() => {
     _ = output("work lists --corrected")
     swedish = read_file("lists/Swedish.tsv") else panic("it's there")
     remove_file("lists/Swedish.tsv")
@@ -1189,7 +1188,7 @@ test "putting back a list at any moment of a worker's run costs no correction th
 test "a list that's put back half-written during a worker's run keeps its stale corrections"
     with scenarios {
   run_as_written()
-  with_lists(() => {
+  with_four_lists(() => {
     _ = output("work lists --corrected")
     swedish = read_file("lists/Swedish.tsv") else panic("it's there")
     remove_file("lists/Swedish.tsv")
@@ -1211,7 +1210,7 @@ test "a list that's put back half-written during a worker's run keeps its stale 
 }
 
 test "workers race an edit, and any of them may be killed" with scenarios {
-  with_lists(() => {
+  with_four_lists(() => {
     _ = output("work lists")
     write_file("lists/Dutch.tsv", "dog\thont\nsun\tzon\nwater\twater")
     wait(1s)  // Otherwise the next edit could keep the file's time when it isn't meant to.
@@ -1236,7 +1235,7 @@ test "workers race an edit, and any of them may be killed" with scenarios {
 
 test "a kill, a power cut or a failing disk loses no saved result and harms no list"
     with scenarios {
-  with_lists(() => {
+  with_four_lists(() => {
     _ = output("work lists")
     write_file("lists/Dutch.tsv", edited_dutch)
     run = simulate(() => run_command("work lists"))
@@ -1251,7 +1250,7 @@ test "a kill, a power cut or a failing disk loses no saved result and harms no l
 
 test "a kill, a power cut or a failing disk loses no correction, whichever kind of worker it hits"
     with scenarios {
-  with_lists(() => {
+  with_four_lists(() => {
     _ = output("work lists --corrected")
     write_file("lists/Danish.tsv", edited_dutch)  // Its pairs share their blocks with Swedish's.
     is_corrected = each(false, true)
@@ -1265,7 +1264,7 @@ test "a kill, a power cut or a failing disk loses no correction, whichever kind 
 }
 
 test "a worker that's asked to stop keeps what it has computed, and says how much" with scenarios {
-  with_lists(() => {
+  with_four_lists(() => {
     write_file("lists/Dutch.tsv", edited_dutch)
     set_disk_fault(:slow(1s))
     worker = start_command("work lists")
@@ -1283,7 +1282,7 @@ test "a worker that's asked to stop keeps what it has computed, and says how muc
 test "whenever a plain worker is asked to stop, it saves its block and takes at most one more"
     with scenarios {
   run_as_written()
-  with_lists(() => {
+  with_four_lists(() => {
     worker = start_command("work lists")
     (exit_code, unclaimed) = interrupted(
       () => worker.wait_for_exit(1m),
@@ -1300,7 +1299,7 @@ test "whenever a plain worker is asked to stop, it saves its block and takes at 
 }
 
 test "a worker that's stuck ends 30 s after it's asked to, or at a second Ctrl-C" with scenarios {
-  with_lists(() => {
+  with_four_lists(() => {
     set_disk_fault(:slow(1m))
     worker = start_command("work lists")
     expect becomes_true(2h, () => read_file("lists/.everypair/locks") is not none)
@@ -1318,7 +1317,7 @@ test "a worker that's stuck ends 30 s after it's asked to, or at a second Ctrl-C
 // Computing takes no time here, so test/corrected.sh is what stops a worker between two pairs.
 test "whenever a corrected worker is asked to stop, it saves what it has finished" with scenarios {
   run_as_written()
-  with_lists(() => {
+  with_four_lists(() => {
     _ = output("work lists")
     plain = plain_table()
     worker = start_command("work lists --corrected")
@@ -1339,7 +1338,7 @@ test "whenever a corrected worker is asked to stop, it saves what it has finishe
 
 test "a corrected worker may take over 30 s to stop, unless there's a second Ctrl-C"
     with scenarios {
-  with_lists(() => {
+  with_four_lists(() => {
     set_disk_fault(:slow(1m))
     worker = start_command("work lists --corrected")
     expect becomes_true(2h, () => read_file("lists/.everypair/locks") is not none)
@@ -1358,7 +1357,7 @@ test "a corrected worker may take over 30 s to stop, unless there's a second Ctr
 }
 
 test "a watching worker redoes an edited list's pairs, and loads only that list" with scenarios {
-  with_lists(() => {
+  with_four_lists(() => {
     worker = start_command("work lists --watch")
     wait(5s)
     write_file("lists/Dutch.tsv", "dog hund")
@@ -1381,7 +1380,7 @@ test "a watching worker redoes an edited list's pairs, and loads only that list"
 }
 
 test "a corrected watcher corrects an edited list's pairs, even beside a plain one" with scenarios {
-  with_lists(() => {
+  with_four_lists(() => {
     _ = start_command("work lists --watch")
     worker = start_command("work lists --corrected --watch -v")
     wait(5s)
@@ -1398,7 +1397,7 @@ test "a corrected watcher corrects an edited list's pairs, even beside a plain o
 }
 
 test "a watching worker notices an edit that keeps the size and the time" with scenarios {
-  with_lists(() => {
+  with_four_lists(() => {
     _ = start_command("work lists --watch")
     wait(5s)
     edit_dutch(keeps_time: true)
@@ -1408,7 +1407,7 @@ test "a watching worker notices an edit that keeps the size and the time" with s
 }
 
 test "a watching worker finds an edit that it isn't told of, within a minute" with scenarios {
-  with_lists(() => {
+  with_four_lists(() => {
     // Subfolders aren't watched.
     write_file("lists/drafts/Dutch.txt", "dog\thond")
     remove_file("lists/Dutch.tsv")
@@ -1424,7 +1423,7 @@ test "a watching worker finds an edit that it isn't told of, within a minute" wi
 }
 
 test "a watching worker follows a list whose ending has capitals" with scenarios {
-  with_lists(() => {
+  with_four_lists(() => {
     worker = start_command("work lists --watch")
     wait(5s)
     write_file("lists/Dutch.Tsv", "dog\thond")
@@ -1478,7 +1477,7 @@ fn save_dutch(saving: Saving, contents: Str) {
 }
 
 fn expect_watcher_to_follow(savings: [Saving]) {
-  with_lists(() => {
+  with_four_lists(() => {
     worker = start_command("work lists --watch")
     wait(5s)
     for number, saving in savings {
@@ -1511,7 +1510,7 @@ fn saved_files(folder: Path) -> List<io.Entry> {
 // Each folder has a language that the other lacks, and its own contents for Danish. Only Danish's
 // pairs are outstanding in the old one.
 fn expect_busy_worker_to_follow(options: Str, replacing: Replacing, backup_has_results: Bool) {
-  with_lists(() => {
+  with_four_lists(() => {
     write_file("backup/Danish.tsv", "dog\thund\nsun\tsol")
     write_file("backup/Scanian.tsv", "dog\thunn\nsun\tsol")
     if backup_has_results { _ = output("work backup --corrected") }
@@ -1568,7 +1567,7 @@ test "a worker carries on in a new folder, however and whenever the old one is r
 }
 
 test "a watching worker ends if its folder is gone for good" with scenarios {
-  with_lists(() => {
+  with_four_lists(() => {
     worker = start_command("work lists --watch")
     wait(5s)
     main_host().run_function(() => io.rename("lists", "moved"))
@@ -1578,7 +1577,7 @@ test "a watching worker ends if its folder is gone for good" with scenarios {
 }
 
 test "a watching worker misses no edit, whenever it's made" with scenarios {
-  with_lists(() => {
+  with_four_lists(() => {
     (worker, _) = interrupted(
       () => {
         started = start_command("work lists --watch")
@@ -1693,7 +1692,7 @@ fn expect_same_as_model(
   min_shared: Int,
   styles: [Style; 4] = [Style {}; 4],
 ) {
-  with_lists(() => {
+  with_four_lists(() => {
     var folder = Folder { model: Model.new() }
     for language in Language.all {
       folder.put(language, Draft {
