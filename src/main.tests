@@ -1,20 +1,25 @@
-// These tests run the real main on a simulated machine.
+// Runs the real main on a simulated machine. The tests here cover a worker's basic job, and
+// end_to_end/ has a file for each other subject.
 import codec
 import file_details
 import sim
 import tasks
 import server/scenarios {
-  CommandResult, becomes_true, main_host, read_file_bytes, set_disk_fault, read_file, remove_file,
-  run_command, start_command, wait, write_file,
+  CommandResult, becomes_true, main_host, read_file, read_file_bytes, remove_file, run_command,
+  set_disk_fault, start_command, wait, write_file,
 }
 import ./model { Draft, Language, Lines, Model, Style }
 import ./pairs { Pair }
 import ./store { Store }
+import ./end_to_end/helpers {
+  edit_dutch, edited_dutch, folder_and_measure, interrupted, nothing_to_do, output,
+  outstanding_count, pairs_compared, plain_table, tabbed, table_after_edit, without_correction,
+}
 
-fn with_empty_disk(scene: fn()) { scenarios.run(main, autostart: false, scene) }
+pub fn with_empty_disk(scene: fn()) { scenarios.run(main, autostart: false, scene) }
 
 // Danish and Swedish are in one group, so these six pairs are in four blocks.
-fn with_four_lists(scene: fn()) {
+pub fn with_four_lists(scene: fn()) {
   files: [(Str, [u8])] = [
     ("lists/Danish.tsv", "dog\thund\nsun\tsol\nwater\tvand"),
     ("lists/Dutch.tsv", "dog\thond\nsun\tzon\nwater\twater"),
@@ -24,15 +29,6 @@ fn with_four_lists(scene: fn()) {
 
   scenarios.run(main, autostart: false, files: files, scene)
 }
-
-// Runs a command that has to succeed without a warning.
-fn output(arguments: Str) -> Text {
-  run = run_command(arguments)
-  expect run.stderr == "" and run.exit_code == 0
-  run.stdout
-}
-
-const nothing_to_do = "Compared 0 pairs in 0 blocks, and loaded 0 lists.\n"
 
 test "a worker compares every pair once, and loads every list once" with scenarios {
   with_four_lists(() => {
@@ -359,9 +355,6 @@ test "a folder that's missing is an error" with scenarios {
       == CommandResult { exit_code: 2, stderr: "everypair: \"typo\": no such file or folder\n" }
   })
 }
-
-// Joins rows whose columns are written with spaces between them.
-fn tabbed(rows: [Str]) -> Text { rows.map(row => row.replace(" ", "\t") + "\n").join("") }
 
 test "the table has every distance, both ways round" with scenarios {
   with_four_lists(() => {
@@ -919,26 +912,6 @@ test "blocks that others hold are reported, and waited for" with scenarios {
   })
 }
 
-fn plain_table() -> Text { output("table lists --min-shared 1") }
-
-fn pairs_compared(summary: Str) -> Int {
-  summary.words().get(1)?.to_int() else panic("it's a worker's summary")
-}
-
-// Many tests edit Dutch to this, which changes all three of its distances.
-const edited_dutch = "dog\thund\nsun\tzon\nwater\twater"
-
-// The plain distances of the four lists, with `edited_dutch`.
-fn table_after_edit() -> Text {
-  tabbed([
-    "language Danish Dutch German Swedish",
-    "Danish 0.000000 0.488889 0.477778 0.222222",
-    "Dutch 0.488889 0.000000 0.311111 0.388889",
-    "German 0.477778 0.311111 0.000000 0.422222",
-    "Swedish 0.222222 0.388889 0.422222 0.000000",
-  ])
-}
-
 // Each of Dutch's pairs has to be right or outstanding, and each of the others has to be right.
 fn expect_only_dutch_outstanding() {
   (table, expected) = (plain_table(), table_after_edit())
@@ -980,20 +953,6 @@ test "plain and corrected workers that run at once correct each pair just once" 
     expect_tables_of_a_fresh_start()
   })
 }
-
-const most_file_operations = 150
-
-// Runs the test once for each file operation that `run` makes, and calls `interrupt` while its
-// process is paused just before that one. Returns both results, or none if `run` ended first.
-fn interrupted<A, B>(run: concurrent fn() -> A, interrupt: concurrent fn(Int) -> B) -> (A, B)? {
-  operation = each(1..=most_file_operations)
-  (result, interruption) = sim.pause_at_file_operation(operation, 10m, run, interrupt)
-  if operation == 1 { expect interruption is not none }
-  if operation == most_file_operations { expect interruption is none }  // So none was left out.
-  (result, try take interruption)
-}
-
-fn outstanding_count() -> Int { output("outstanding lists").lines().size - 1 }
 
 fn dutch_pairs_outstanding(claimed: Str) -> Int {
   output("outstanding lists")
@@ -1045,20 +1004,6 @@ test "a worker waits for a block that's held, and takes over when its holder is 
   })
 }
 
-// An edit can keep a file's size and time, as two saves within a tick of the disk's clock do.
-fn edit_dutch(keeps_time: Bool) {
-  main_host().run_function(() => {
-    file: Path = "lists/Dutch.tsv"
-    before = io.stat(file) else panic("it's there")
-    io.open_to_write(file).write_at(0, edited_dutch)
-    if keeps_time {
-      file_details.set_times(file, before.modified, before.modified)
-    }
-
-    expect (io.stat(file) == before) == keeps_time
-  })
-}
-
 test "a worker that has an old revision doesn't replace another's results from the new one"
     with scenarios {
   run_as_written()
@@ -1084,11 +1029,6 @@ test "a worker that has an old revision doesn't replace another's results from t
     expect owed <= pairs_compared(summary) <= owed + in_hand
     expect plain_table() == table_after_edit()
   })
-}
-
-fn without_correction() -> Set<Text> {
-  rows = output("outstanding lists --corrected").lines()[1..].map(row => row.words().list())
-  Set.of(rows.map(cells => "{cells[0]} {cells[1]}"))
 }
 
 test "saving an unchanged list slowly, under a watcher, costs no correction" with scenarios {
@@ -1652,10 +1592,6 @@ fn Folder.take_step(edit self, step: Step) {
     :work => @work(is_corrected: false)
     :work_corrected => @work(is_corrected: true)
   }
-}
-
-fn folder_and_measure(is_corrected: Bool) -> Text {
-  if is_corrected { "lists --corrected" } else { "lists" }
 }
 
 fn Folder.work(edit self, is_corrected: Bool) {
