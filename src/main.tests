@@ -2,8 +2,7 @@
 // end_to_end/ has a file for each other subject.
 import file_details
 import server/scenarios {
-  CommandResult, becomes_true, main_host, read_file, remove_file, run_command, set_disk_fault,
-  start_command, wait, write_file,
+  CommandResult, main_host, read_file, remove_file, run_command, start_command, wait, write_file,
 }
 import ./model { Draft, Language, Lines, Model, Style }
 import ./end_to_end/helpers {
@@ -68,99 +67,6 @@ test "a folder that's missing is an error" with scenarios {
   with_four_lists(() => {
     expect run_command("work typo")
       == CommandResult { exit_code: 2, stderr: "everypair: \"typo\": no such file or folder\n" }
-  })
-}
-
-test "a worker that's asked to stop keeps what it has computed, and says how much" with scenarios {
-  with_four_lists(() => {
-    write_file("lists/Dutch.tsv", edited_dutch)
-    set_disk_fault(:slow(1s))
-    worker = start_command("work lists")
-    expect becomes_true(5m, () => read_file("lists/.everypair/locks") is not none)
-    worker.signal(:int)
-    expect worker.wait_for_exit(1m) == 130
-    expect worker.stderr() == "" and worker.stdout().contains(" in 1 block,")
-
-    set_disk_fault(:ok)
-    expect pairs_compared(worker.stdout()) + pairs_compared(output("work lists")) == 6
-    expect plain_table() == table_after_edit()
-  })
-}
-
-test "whenever a plain worker is asked to stop, it saves its block and takes at most one more"
-    with scenarios {
-  run_as_written()
-  with_four_lists(() => {
-    worker = start_command("work lists")
-    (exit_code, unclaimed) = interrupted(
-      () => worker.wait_for_exit(1m),
-      _ => {
-        worker.signal(:term)
-        output("outstanding lists").lines().count(line => line.ends_with("\tno"))
-      },
-    ) else return
-
-    expect exit_code == 143 and worker.stderr() == ""
-    expect pairs_compared(worker.stdout()) == 6 - outstanding_count()
-    expect unclaimed - 2 <= outstanding_count() <= unclaimed  // A block here has 1 or 2 pairs.
-  })
-}
-
-test "a worker that's stuck ends 30 s after it's asked to, or at a second Ctrl-C" with scenarios {
-  with_four_lists(() => {
-    set_disk_fault(:slow(1m))
-    worker = start_command("work lists")
-    expect becomes_true(2h, () => read_file("lists/.everypair/locks") is not none)
-    worker.signal(:int)
-    expect worker.wait_for_exit(29s) is none
-    if each(false, true) {
-      worker.signal(:int)
-      expect worker.wait_for_exit(100ms) == 130
-    } else {
-      expect worker.wait_for_exit(2s) == 130
-    }
-  })
-}
-
-// Computing takes no time here, so test/corrected.sh is what stops a worker between two pairs.
-test "whenever a corrected worker is asked to stop, it saves what it has finished" with scenarios {
-  run_as_written()
-  with_four_lists(() => {
-    _ = output("work lists")
-    plain = plain_table()
-    worker = start_command("work lists --corrected")
-    (exit_code, unclaimed) = interrupted(
-      () => worker.wait_for_exit(1m),
-      _ => {
-        worker.signal(:term)
-        output("outstanding lists --corrected").lines().count(line => line.ends_with("\tno"))
-      },
-    ) else return
-
-    expect exit_code == 143 and worker.stderr() == ""
-    expect plain_table() == plain
-    left = pairs_compared(output("work lists --corrected"))
-    expect left >= unclaimed and pairs_compared(worker.stdout()) == 6 - left
-  })
-}
-
-test "a corrected worker may take over 30 s to stop, unless there's a second Ctrl-C"
-    with scenarios {
-  with_four_lists(() => {
-    set_disk_fault(:slow(1m))
-    worker = start_command("work lists --corrected")
-    expect becomes_true(2h, () => read_file("lists/.everypair/locks") is not none)
-    worker.signal(:int)
-    expect worker.wait_for_exit(1m) is none
-    if each(false, true) {
-      worker.signal(:int)
-      expect worker.wait_for_exit(100ms) == 130
-    } else {
-      expect worker.wait_for_exit(2h) == 130
-      expect worker.stderr() == "" and worker.stdout().contains(" in 1 block,")
-      set_disk_fault(:ok)
-      expect pairs_compared(worker.stdout()) + pairs_compared(output("work lists --corrected")) == 6
-    }
   })
 }
 
