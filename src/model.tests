@@ -1,5 +1,5 @@
 // A model of the whole program, written from README.md and NOTES.md. It calls none of the
-// program's code. main.tests takes the same steps in both, and compares all that they print.
+// program's code. end_to_end/against_model.tests compares the two.
 pub table Language | title: Str {
   danish           | "Danish"
   dutch            | "Dutch"
