@@ -1,10 +1,7 @@
 #!/bin/sh
 # Runs every command with an output that it can't write, which the simulated machine doesn't have.
 set -eu
-
-expect_same() {
-  [ "$1" = "$2" ] || { echo "expected '$2', but got '$1'"; exit 1; }
-}
+. "$(dirname "$0")/helpers.sh"
 
 new_lists() {
   rm -rf lists
@@ -34,14 +31,14 @@ for latin in 'dog\tcanis' 'dog canis'; do
   done
 done
 
-echo 'So does table --phylip.'
+echo 'table --phylip says that its output is lost.'
 new_lists
 "$PROGRAM" work lists > /dev/null
 code=0
 "$PROGRAM" table lists --phylip --min-shared 1 > /dev/full 2> warnings || code=$?
 expect_full_disk "$code"
 
-echo 'So does a watching worker whose output fills up later.'
+echo 'A watching worker whose output fills up later says that it is lost.'
 new_lists
 # The first summary takes the file up to its limit of 512 bytes.
 summary='Compared 3 pairs in 3 blocks, and loaded 3 lists.'

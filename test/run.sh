@@ -1,10 +1,7 @@
 #!/bin/sh
-# Tests the built program, $PROGRAM, on a few small lists. It runs in an empty folder.
+# Runs the built program on a few small lists, among pipes, links and odd names.
 set -eu
-
-expect_same() {
-  [ "$1" = "$2" ] || { echo "expected '$2', but got '$1'"; exit 1; }
-}
+. "$(dirname "$0")/helpers.sh"
 
 mkdir lists
 printf 'dog\thund\nsun\tsol\n' > lists/Danish.tsv
