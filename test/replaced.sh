@@ -3,6 +3,14 @@
 set -eu
 . "$(dirname "$0")/helpers.sh"
 
+# Leaves out what Stet's runtime says if a block's temporary file is deleted in the middle of its
+# save. Only a development build adds the last two lines.
+own_warnings() {
+  grep -v -e '^a file that was synced has been removed' \
+    -e '^Disk.sync_yielding failed: missing (said once an hour)$' \
+    -e '^Disk.close failed: missing (said once an hour)$' warnings
+}
+
 # Takes the watcher's options, and the command that replaces the folder.
 expect_watcher_to_follow() {
   rm -rf lists old
@@ -16,8 +24,7 @@ expect_watcher_to_follow() {
   kill -CONT $workers
   eventually grep -q Compared summary
   stop_worker
-  # Stet's runtime says this if a block's temporary file is deleted in the middle of its save.
-  expect_same "$(grep -v '^a file that was synced has been removed' warnings)" ''
+  expect_same "$(own_warnings)" ''
   expect_same "$(count outstanding --corrected)" 0
 }
 

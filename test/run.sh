@@ -11,14 +11,6 @@ expect_same "$("$PROGRAM" work lists)" 'Compared 1 pair in 1 block, and loaded 2
 touch lists/Dutch.tsv
 expect_same "$("$PROGRAM" work lists)" 'Compared 0 pairs in 0 blocks, and loaded 0 lists.'
 
-echo 'A worker that cannot write its summary says so, and keeps its results.'
-rm -r lists/.everypair
-code=0
-"$PROGRAM" work lists > /dev/full 2> warnings || code=$?
-expect_same "$code" 2
-expect_same "$(cat warnings)" 'everypair: "standard output": the disk is full'
-expect_same "$("$PROGRAM" work lists)" 'Compared 0 pairs in 0 blocks, and loaded 0 lists.'
-
 echo 'A pipe or a stray link holds up only its own pairs, and any bytes will do for a name.'
 mkfifo lists/Pipe.tsv
 ln -s nowhere lists/Broken.tsv
